@@ -57,6 +57,8 @@ pub table Word | kind: Kind   | is_stocked: Bool | caption: Str {
   bus          | :landmark    | false            | "Two more will be along shortly."
 }
 
+pub fn Word.suits_water(self) -> Bool { @kind is :water | :crossing }
+
 // Rain from the west strikes the start of a word first, and rain from the east strikes its end.
 pub type Wind = west | east
 
