@@ -1,0 +1,70 @@
+// One village, and the two things that a player can do in it: post a letter, or wait.
+import ./delivery { Delivery, walk }
+import ./grid { Plot }
+import ./land { Cell, Land }
+import ./route
+import ./weather { Shower }
+import ./words { Word }
+
+// `time` counts the steps that the showers have drifted.
+pub data Game { land: Land, showers: List<Shower>, time: Int = 0, letters_sent: Int = 0 }
+
+pub type Refusal = listed | river | no_route
+pub type Preview = refused(Refusal) | accepted(Delivery)
+
+// What would come of posting this word to this plot now.
+pub fn Game.preview(self, word: Word, plot: Plot) -> Preview {
+  spec shortest = route.shortest_routes(@land)[plot]
+  claim (result is :accepted(_)) == (shortest is not none and suits_ground(@land, word, plot))
+  claim if result is :accepted(delivery) {
+    shortest is some(plots) and delivery == walk(@land, @showers, @time, plots, word)
+  }
+
+  claim if result is :accepted(delivery) { delivery.goal() == plot }
+
+  if @land.ground(plot) == :listed { return :refused(:listed) }
+  if @land.ground(plot) == :river and not word.suits_water() { return :refused(:river) }
+  routes = route.shortest_routes(@land)
+  plots = routes[plot] else return :refused(:no_route)
+  :accepted(walk(@land, @showers, @time, plots, word))
+}
+
+// This limits what may be ordered. Whatever the rain then makes of the order is built regardless.
+pub fn suits_ground(land: Land, word: Word, plot: Plot) -> Bool {
+  match land.ground(plot) {
+    :grass => true
+    :river => word.suits_water()
+    :listed => false
+  }
+}
+
+// Returns false, and changes nothing, if the letter is refused.
+pub fn Game.post(edit self, word: Word, plot: Plot) -> Bool {
+  spec shown = old @preview(word, plot)
+  claim result == (shown is :accepted(_))
+
+  // The builder makes exactly the word that the preview showed, and touches no other plot.
+  claim if shown is :accepted(delivery) {
+    @land.tile(plot) == delivery.arrives()
+      and @time == old @time + delivery.steps()
+      and @letters_sent == old @letters_sent + 1
+  }
+
+  claim every other: Plot {
+    other == plot or @land.cells[other] == old @land.cells[other]
+  }
+
+  claim result or identical(self, old self)
+
+  // No letter can pull down old scenery, or dry up a river.
+  claim old @land.ground(plot) != :listed or not result
+  claim @land.ground(plot) == old @land.ground(plot)
+
+  :accepted(delivery) = @preview(word, plot) else return false
+  @land.cells[plot].tile = delivery.arrives()
+  @time += delivery.steps()
+  @letters_sent += 1
+  true
+}
+
+pub fn Game.wait(edit self) { @time += 1 }
