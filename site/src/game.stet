@@ -67,4 +67,4 @@ pub fn Game.post(edit self, word: Word, plot: Plot) -> Bool {
   true
 }
 
-pub fn Game.wait(edit self) { @time += 1 }
+pub fn Game.wait(edit self, steps: u32) { @time += steps }

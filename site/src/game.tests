@@ -58,7 +58,7 @@ test "a bridge opens the far bank" {
 
 test "waiting lets a shower get ahead" {
   var game = village("A3", 2, :west)
-  game.wait()
+  game.wait(1)
   expect delivery_of(game, :house, "C2").arrives() == :house
 }
 

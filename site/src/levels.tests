@@ -8,7 +8,7 @@ test "every commission can be finished within its par, from its own stock" {
     var game = level.start()
     for move in solutions.moves(level.id) {
       expect not level.is_finished(game.land)
-      for _ in 0..move.waits { game.wait() }
+      game.wait(u32(move.waits))
       expect level.stock.has(move.word) and game.post(move.word, plot_at(move.address))
     }
 
