@@ -112,12 +112,14 @@ pub view Arch() {
 }
 
 pub view Bridge() {
-  <path class="stone" d="M-44 -11 q44 -22 88 0 v-8 q-44 -24 -88 0Z"/>
-  <path class="sand flat" d="M-45 -10 q45 -22 90 0 v22 h-90Z"/>
-  <path class="slate" d="M-20 30 a20 18 0 0 1 40 0 q-20 -7 -40 0Z"/>
-  <path class="stone" d="M-44 9 q44 -22 88 0 v21 h-24 a20 17 0 0 0 -40 0 h-24Z"/>
-  <path
-    class="fine"
-    d="M-44 15 q44 -22 88 0 M0 4 v9 M-13 5 l3 10 M13 5 l-3 10 M-28 9 l10 13 M28 9 l-10 13"
-  />
+  <path class="stone" d="M-45 -13 q45 -22 90 0 v-8 q-45 -24 -90 0Z"/>
+  <path class="sand flat" d="M-46 -12 q46 -22 92 0 v20 q-46 -22 -92 0Z"/>
+  <path class="blue flat" d="M-27 27 a27 20 0 0 1 54 0Z"/>
+  <path class="stone" d="M-45 6 q45 -24 90 0 v21 h-18 a27 20 0 0 0 -54 0 h-18Z"/>
+  <path class="fine" d="M0 -6 v13 M-15 -4 l4 13 M15 -4 l-4 13 M-30 0 l9 14 M30 0 l-9 14"/>
+}
+
+// The map draws a lane itself, to join it up, so this is all that a lane's tile adds.
+pub view Pebbles() {
+  <path class="streak wood" opacity=".6" stroke-width="2.5" d="M-8 -3 h2 M5 5 h3 M-2 8 h.5"/>
 }

@@ -1,7 +1,10 @@
 // The drawing for each word of the vocabulary.
 import ../words { Word }
 import ./buildings
+import ./creatures
+import ./oddities
 import ./plants
+import ./waters
 
 // A word as it stands on the map, where the lanes and the water under it are drawn separately.
 pub view Tile(word: Word) {
@@ -9,27 +12,56 @@ pub view Tile(word: Word) {
     <ellipse class="shadow" cy="29" rx="36" ry="8"/>
   }
   match word {
+    :ale => <oddities.Ale/>
     :arc => <plants.Arc/>
     :arcade => <buildings.Arcade/>
     :arch => <buildings.Arch/>
+    :bacon => <oddities.Bacon/>
     :beacon => <buildings.Beacon/>
+    :boa => <creatures.Boa/>
+    :boat => <waters.Boat/>
+    :book => <oddities.Book/>
+    :bride => <creatures.Bride/>
     :bridge => <buildings.Bridge/>
+    :brook => <waters.Brook/>
+    :bus => <oddities.Bus/>
     :bush => <plants.Bush/>
+    :cow => <creatures.Cow/>
+    :crow => <creatures.Crow/>
+    :crowd => <creatures.Crowd/>
+    :dragon => <creatures.Dragon/>
+    :dragoon => <creatures.Dragoon/>
     :edge => <plants.Edge/>
+    :eel => <waters.Eel/>
     :hedge => <plants.Hedge/>
+    :heel => <oddities.Heel/>
+    :hose => <oddities.Hose/>
     :house => <buildings.House/>
+    :lane => <buildings.Pebbles/>
     :larch => <plants.Larch/>
     :maize => <plants.Maize/>
+    :mars => <oddities.Mars/>
+    :marsh => <waters.Marsh/>
     :maze => <plants.Maze/>
     :oat => <plants.Oat/>
+    :pie => <oddities.Pie/>
+    :pin => <oddities.Pin/>
     :pine => <plants.Pine/>
+    :plane => <oddities.Plane/>
     :ride => <buildings.Ride/>
     :ridge => <plants.Ridge/>
     :rook => <buildings.Rook/>
     :stable => <buildings.Stable/>
     :stair => <buildings.Stair/>
+    :star => <oddities.Star/>
+    :steam => <waters.Spring/>
     :stem => <plants.Stem/>
-    else => <g></g>
+    :stream => <waters.Stream/>
+    :table => <oddities.Table/>
+    :tale => <oddities.Tale/>
+    :tea => <oddities.Tea/>
+    :team => <creatures.Team/>
+    :wheel => <waters.Wheel/>
   }
 }
 
