@@ -3,6 +3,11 @@
 
 @palette { color: #c8462f; gray: warm }
 
-:root { --ink: #37324a }
+:root {
+  --ink: #37324a;
+  --west-rain: #2f66ad;
+  --east-rain: #7d45a8;
+  --font-typed: "American Typewriter", "Courier Prime", "Courier New", "Liberation Mono", monospace;
+}
 
-.sheet { display: grid; grid-template-columns: repeat(10, 1fr); list-style: none; background: #cfe2a5 }
+main { display: grid; grid-template-columns: repeat(3, 1fr) }

@@ -1,10 +1,16 @@
-import ./art/tile { Picture }
-import ./words { Word }
+import ./levels
+import ./map/landscape { Ground, Tiles, view_box }
+import ./map/sky { Sky }
 
 view Page() {
-  <ul class="sheet">
-    for word in Word.all {
-      <li><Picture word={word}/>{word.name}</li>
+  <main>
+    for level in levels.all key level.id {
+      <svg class="landscape" viewBox={view_box} role="img" aria-label={level.title}>
+        <Ground land={level.land}/>
+        <Tiles land={level.land} are_covered={false}/>
+        <Tiles land={level.land} are_covered={true}/>
+        <Sky showers={level.showers} time={0}/>
+      </svg>
     }
-  </ul>
+  </main>
 }
