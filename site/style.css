@@ -1,13 +1,24 @@
 @import "stet/look";
 @import "./paints.css";
 
-@palette { color: #c8462f; gray: warm }
+@palette { color: #c2412d; gray: warm }
 
 :root {
   --ink: #37324a;
+  --faded-ink: #675e6b;
+  --desk: #f0e4cc;
+  --paper: #fffcf4;
+  --post-red: #c2412d;
   --west-rain: #2f66ad;
   --east-rain: #7d45a8;
-  --font-typed: "American Typewriter", "Courier Prime", "Courier New", "Liberation Mono", monospace;
+  --lift: 0 1px 2px #5b432426, 0 6px 16px -6px #5b43244d;
+  --font-heading: "Iowan Old Style", "Palatino Linotype", Palatino, Georgia, "Liberation Serif", serif;
+  --font-typed: "Courier Prime", "Courier New", "Liberation Mono", monospace;
+
+  /* The carrier's pace, which `step_time` in src/play.stet has to match. */
+  --step-time: 320ms;
 }
 
-main { display: grid; grid-template-columns: repeat(3, 1fr) }
+body, .page { background: var(--desk); color: var(--ink) }
+
+@media (prefers-reduced-motion: reduce) { :root { --step-time: 0s } }

@@ -1,16 +1,27 @@
-import ./levels
-import ./map/landscape { Ground, Tiles, view_box }
-import ./map/sky { Sky }
+// Rain on the Plans: build a village by post, while showers wash letters off the mail.
+import icons { Icon }
+import ./desk/envelope { Controls, Envelope }
+import ./desk/stamps { Stamps }
+import ./map/board { Board }
+import ./play
 
 view Page() {
-  <main>
-    for level in levels.all key level.id {
-      <svg class="landscape" viewBox={view_box} role="img" aria-label={level.title}>
-        <Ground land={level.land}/>
-        <Tiles land={level.land} are_covered={false}/>
-        <Tiles land={level.land} are_covered={true}/>
-        <Sky showers={level.showers} time={0}/>
-      </svg>
-    }
-  </main>
+  <div class="page light">
+    <header>
+      <h1>"Rain on the Plans"</h1>
+      <div class="tools">
+        <button class="ghost" disabled={play.journal.letters.is_empty()} on.click={play.undo()}>
+          <Icon name={icons.undo_2}/><span>"Undo"</span>
+        </button>
+      </div>
+    </header>
+    <main>
+      <div class="map"><Board/></div>
+      <div class="desk">
+        <Stamps/>
+        <Envelope/>
+        <Controls/>
+      </div>
+    </main>
+  </div>
 }

@@ -1,5 +1,72 @@
 import test_tabs { css, open_tab }
+import ./page_steps { built, click_times, plot, post, promised }
 
-test "every level's map is drawn" with test_tabs {
-  expect open_tab("/").count(css(".landscape")) == 11
+with test_tabs
+
+test "the first screen shows a bridge on its way to becoming a ridge" {
+  tab = open_tab("/")
+  expect tab.is_visible("To the builder at F3, 6 steps away")
+  expect promised(tab) == ["RIDGE"] and tab.is_visible("Loses B at C4.")
+  expect tab.texts(css(".writing del")) == ["B"] and tab.texts(css(".forecast text")) == ["RIDGE"]
+  expect tab.texts(css(".drop[data-plot=C4]")) == ["B"] and tab.count(css(".drop")) == 1
+  expect tab.attribute(css(".trail"), "points")
+    == "150,450 250,450 250,350 250,250 350,250 450,250 550,250"
+}
+
+test "waiting changes the preview, and a wait can be taken back" {
+  tab = open_tab("/")
+  expect tab.is_disabled("Take back a wait")
+  click_times(tab, "Wait", 2)
+  expect promised(tab) == ["BRIDGE"] and tab.is_visible("Stays dry all the way.")
+  expect tab.count(css(".drop")) == 0
+  tab.click("Take back a wait")
+  expect promised(tab) == ["RIDGE"]
+}
+
+test "at every moment of the weather, what's built is what the preview promised" {
+  waits = each(0..9)
+  tab = open_tab("/")
+  click_times(tab, "Wait", waits)
+  expected = if waits is 0 | 1 | 8 { "ridge" } else { "bridge" }
+  expect promised(tab) == [expected.upper_ascii()]
+  post(tab)
+  expect built(tab, "F3") == expected
+}
+
+test "Undo pulls the tile down, and puts the letter back on the desk" {
+  tab = open_tab("/")
+  expect tab.is_disabled("Undo")
+  post(tab)
+  tab.click("house")
+  click_times(tab, "Wait", 3)
+  tab.click("Undo")
+  expect built(tab, "F3") is none and promised(tab) == ["RIDGE"] and tab.is_disabled("Undo")
+}
+
+test "a letter that can't be delivered can't be posted, and the envelope says why" {
+  tab = open_tab("/")
+  tab.click("house")
+  for (address, why) in [("F3", "That's water."), ("D2", "is listed"), ("H2", "can't get there")] {
+    tab.click(plot(address))
+    expect tab.has_text(css(".envelope"), why)
+      and tab.is_disabled("Post it")
+      and promised(tab) == []
+  }
+}
+
+test "a village outlasts a reload, and another tab's move changes this one's preview" {
+  (tab, other) = (open_tab("/"), open_tab("/"))
+  click_times(other, "Wait", 2)
+  expect promised(tab) == ["BRIDGE"]
+  post(tab)
+  tab.reload()
+  expect built(tab, "F3") == "bridge" and built(other, "F3") == "bridge"
+}
+
+test "the game can be played when nothing can be saved" {
+  tab = open_tab("/")
+  tab.set_storage_full(true)
+  click_times(tab, "Wait", 2)
+  post(tab)
+  expect built(tab, "F3") == "bridge"
 }

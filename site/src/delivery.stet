@@ -10,8 +10,8 @@ pub data Stop { plot: Plot, soaking: Wind?, word: Word }
 // The first stop is the post office, and the builder waits at the last.
 pub data Delivery { stops: List<Stop> } where stops.size > 0
 
-// A letter has lost the character at `position`, on the walk's step number `step`.
-pub data Loss { step: Size, from: Word, position: Size, to: Word }
+// On the walk's step number `step`, the word `from` loses its character at `position`.
+pub data Loss { step: Size, plot: Plot, wind: Wind, from: Word, position: Size }
 
 pub fn Delivery.sent(self) -> Word { @stops[0].word }
 pub fn Delivery.arrives(self) -> Word { @stops[@steps()].word }
@@ -23,8 +23,8 @@ pub fn Delivery.loss_at(self, step: Size) -> Loss? {
 
   if step == 0 { return none }
   from = @stops[step - 1].word
-  smudge = try from.smudge(try @stops[step].soaking)
-  Loss { step, from, position: smudge.position, to: smudge.word }
+  wind = try @stops[step].soaking
+  Loss { step, plot: @stops[step].plot, wind, from, position: (try from.smudge(wind)).position }
 }
 
 pub fn Delivery.losses(self) -> List<Loss> {

@@ -29,9 +29,9 @@ test "walking along with a shower is a soaking at every step but the covered one
   delivery = delivery_of(village("A3", 2, :west), :stable, "E3")
   expect delivery.stops.map(stop => stop.word) == [:stable, :table, :tale, :tale, :ale]
   expect delivery.losses() == [
-    Loss { step: 1, from: :stable, position: 0, to: :table },
-    Loss { step: 2, from: :table, position: 2, to: :tale },
-    Loss { step: 4, from: :tale, position: 0, to: :ale },
+    Loss { step: 1, plot: plot_at("B3"), wind: :west, from: :stable, position: 0 },
+    Loss { step: 2, plot: plot_at("C3"), wind: :west, from: :table, position: 2 },
+    Loss { step: 4, plot: plot_at("E3"), wind: :west, from: :tale, position: 0 },
   ]
 }
 

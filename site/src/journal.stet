@@ -29,8 +29,20 @@ pub fn Journal.add(edit self, word: Word, plot: Plot) {
   @waits = 0
 }
 
+// What the player can do besides posting a letter.
+pub type Change = wait | unwait | undo | start_over
+
+pub fn Journal.apply(edit self, change: Change) {
+  match change {
+    :wait => @waits += 1
+    :unwait => if @waits > 0 { @waits -= 1 }
+    :undo => @undo()
+    :start_over => self = Journal {}
+  }
+}
+
 // Goes back to the moment before the last letter was posted.
-pub fn Journal.undo(edit self) {
+fn Journal.undo(edit self) {
   letter = @letters.pop() else return
   @waits = letter.waits
 }

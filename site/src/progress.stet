@@ -3,11 +3,12 @@ import json { Json }
 import ./delivery { Delivery }
 import ./game { Game }
 import ./grid { Plot }
-import ./journal { Journal }
+import ./journal { Change, Journal }
 import ./level { Level }
 import ./words { Word }
 
 pub data Progress {
+  level_id: Text = "first_post",
   journals: Map<Text, Journal> = Map(),
   fewest_letters: Map<Text, Int> = Map(),
   accidents: List<Word> = [],
@@ -39,7 +40,7 @@ pub fn Progress.post(edit self, level: Level, word: Word, plot: Plot) -> Deliver
   :accepted(delivery) = game.preview(word, plot) else return none
   _ = game.post(word, plot)
 
-  @change_journal(level, journal => journal.add(word, plot))
+  @journals.get_or_insert(level.id, Journal {}).add(word, plot)
   if not @knows(delivery.arrives()) { @accidents.push(delivery.arrives()) }
   if level.is_finished(game.land) {
     edit fewest = @fewest_letters.get_or_insert(level.id, game.letters_sent)
@@ -49,6 +50,6 @@ pub fn Progress.post(edit self, level: Level, word: Word, plot: Plot) -> Deliver
   delivery
 }
 
-pub fn Progress.change_journal(edit self, level: Level, change: fn(edit Journal)) {
-  change(edit @journals.get_or_insert(level.id, Journal {}))
+pub fn Progress.change_journal(edit self, level: Level, change: Change) {
+  @journals.get_or_insert(level.id, Journal {}).apply(change)
 }

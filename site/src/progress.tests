@@ -5,7 +5,7 @@ import ./solutions
 
 fn solve(edit progress: Progress, level: Level) {
   for move in solutions.moves(level.id) {
-    progress.change_journal(level, journal => journal.waits += u32(move.waits))
+    for _ in 0..move.waits { progress.change_journal(level, :wait) }
     expect progress.post(level, move.word, plot_at(move.address)) is not none
   }
 }
@@ -14,7 +14,7 @@ test "a wasted letter earns the red seal, and only a better result replaces a se
   level = levels.named("roses")
   var progress = Progress {}
   for (wasted, seal) in [(1, Seal.red), (0, Seal.gold), (2, Seal.gold)] {
-    progress.change_journal(level, journal => journal = Journal {})
+    progress.change_journal(level, :start_over)
     for _ in 0..wasted { _ = progress.post(level, :house, plot_at("H5")) }
     solve(edit progress, level)
     expect progress.seal(level) == seal
@@ -26,7 +26,7 @@ test "an accident goes in the album once, and stays after Undo" {
   var progress = Progress {}
   for _ in 0..2 {
     expect progress.post(level, :bridge, plot_at("F3"))?.arrives() == :ridge
-    progress.change_journal(level, journal => journal.undo())
+    progress.change_journal(level, :undo)
   }
 
   expect progress.accidents == [:ridge] and progress.game(level) == level.start()
@@ -47,7 +47,7 @@ test "after any play, the saved village has what each preview showed" (
   level = levels.named("open_country")
   var progress = Progress {}
   for (word, plot, waits) in moves {
-    progress.change_journal(level, journal => journal.waits += waits)
+    for _ in 0..waits { progress.change_journal(level, :wait) }
     var expected = progress.game(level)
     if expected.preview(word, plot) is :accepted(delivery) and word.is_stocked {
       expected.land.cells[plot].tile = delivery.arrives()

@@ -1,0 +1,30 @@
+/* The map is as large as the window's height allows, beside a column for the desk. */
+.page {
+  --desk-width: 24rem;
+  --gap: 22px;
+  max-width: max(60rem, (100dvh - 84px) * 936 / 640 + var(--desk-width) + var(--gap) + 40px);
+  margin: 0 auto;
+  padding: 0 20px 16px;
+}
+
+header { display: flex; align-items: center; justify-content: space-between; gap: 8px; min-height: 64px }
+h1 { margin: 0 0 0 20px; font: italic 700 30px/1 var(--font-heading); white-space: nowrap }
+.tools { display: flex; gap: 2px }
+
+main {
+  display: grid;
+  grid-template: "map brief" auto "map desk" 1fr / minmax(0, 1fr) var(--desk-width);
+  gap: 14px var(--gap);
+}
+
+.map { grid-area: map }
+.desk { grid-area: desk; display: grid; grid-template-columns: minmax(0, 1fr); align-content: start; gap: 12px }
+
+@media (max-width: 820px) {
+  .page { padding: 0 10px 16px }
+  header { min-height: 48px }
+  h1 { margin: 0; font-size: 20px }
+  main { grid-template: "brief" "map" "desk" / minmax(0, 1fr); gap: 6px }
+  .map { margin: 0 -6px 0 -10px }
+  .desk { gap: 8px }
+}

@@ -1,0 +1,14 @@
+// The words that can be posted in this level, as a sheet of stamps.
+import ../art/tile { Picture }
+import ../play
+
+pub view Stamps() {
+  <div class="stamps" class.many={play.level.stock.size > 5} role="group" aria-label="Words">
+    for word in play.level.stock {
+      <button class="plain" aria-pressed={play.word == word} on.click={play.choose(word)}>
+        <Picture word={word}/>
+        {word.name}
+      </button>
+    }
+  </div>
+}

@@ -1,0 +1,44 @@
+// The map that's played on. Its pictures are stacked, so that falling rain doesn't repaint the
+// land.
+import ../grid { Plot, address, plot_count }
+import ../land { Land }
+import ../play
+import ./forecast { Forecast, Trail }
+import ./landscape { Ground, Tiles, view_box }
+import ./sky { Sky }
+
+pub view Board() {
+  live land = play.game.land
+
+  <div class="board" key={play.level.id}>
+    <svg class="landscape" viewBox={view_box} aria-hidden="true">
+      <Ground land={@land}/>
+      <Tiles land={@land} are_covered={false}/>
+    </svg>
+    <svg class="landscape" viewBox={view_box} aria-hidden="true">
+      if play.delivery is some(delivery) { <Trail delivery={delivery}/> }
+      <Tiles land={@land} are_covered={true}/>
+      <Sky showers={play.game.showers} time={play.game.time}/>
+      if play.delivery is some(delivery) { <Forecast delivery={delivery}/> }
+    </svg>
+    <div class="plots" role="group" aria-label="Plots">
+      for plot in 0..plot_count { <PlotButton land={@land} plot={plot}/> }
+    </div>
+  </div>
+}
+
+view PlotButton(land: Land, plot: Plot) {
+  <button
+    class="plain"
+    id="plot-{address(plot)}"
+    aria-label="{address(plot)}, {contents(land, plot)}"
+    aria-pressed={play.address == plot}
+    class.refused={play.address == plot and play.preview is some(:refused(_))}
+    on.click={play.aim(plot)}
+  ></button>
+}
+
+fn contents(land: Land, plot: Plot) -> Str {
+  if plot == land.post_office { return "post office" }
+  land.tile(plot)?.name else land.ground(plot).name
+}

@@ -1,0 +1,19 @@
+// Steps and questions that the page's tests share.
+import test_tabs { BrowserTab, css }
+
+pub fn plot(address: Str) -> Text { css("#plot-{address}") }
+
+pub fn click_times(tab: BrowserTab, label: Str, times: Int) {
+  for _ in 0..times { tab.click(label) }
+}
+
+// The word that the envelope says will arrive.
+pub fn promised(tab: BrowserTab) -> List<Text> { tab.texts(css(".arrives strong")) }
+
+// The word whose picture stands on a plot.
+pub fn built(tab: BrowserTab, address: Str) -> Text? {
+  tile = css(".tile[data-plot={address}]")
+  if tab.count(tile) == 0 { none } else { tab.attribute(tile, "data-word") }
+}
+
+pub fn post(tab: BrowserTab) { tab.click("Post it") }

@@ -1,0 +1,48 @@
+// What the page says about a letter.
+import ./delivery { Delivery, Loss }
+import ./game { Refusal }
+import ./grid { address }
+import ./words { Wind, Word }
+
+// One character of the word that was posted, and the wind that washed it off, if one has.
+pub data Mark { character: Text, washed_by: Wind? = none }
+
+pub fn capitals(word: Word) -> Text { word.name.upper_ascii() }
+
+pub fn marks(word: Word) -> List<Mark> {
+  capitals(word).bytes.map(byte => Mark { character: "{Char(byte)}" })
+}
+
+// How the letter looks once the carrier has gone this many steps.
+pub fn marks_after(delivery: Delivery, steps: Int) -> List<Mark> {
+  var all = marks(delivery.sent())
+
+  // A loss counts its position among the characters that were still there.
+  var remaining = List.filled_by(all.size, index => index)
+  for loss in delivery.losses() {
+    if loss.step <= steps { all[remaining.remove(loss.position)].washed_by = loss.wind }
+  }
+
+  all
+}
+
+pub fn lost_character(loss: Loss) -> Text { marks(loss.from)[loss.position].character }
+
+pub fn account(delivery: Delivery) -> Text {
+  losses = delivery.losses()
+  if not losses.is_empty() {
+    return "Loses {losses.map(loss => "{lost_character(loss)} at {address(loss.plot)}").join(", ")}."
+  }
+
+  if delivery.stops.any(stop => stop.soaking is not none) {
+    "Gets wet, but the ink holds."
+  } else {
+    "Stays dry all the way."
+  }
+}
+
+pub table explain(refusal: Refusal) -> Str {
+  :listed   => "What stands there is listed, and has to stay."
+  :river    => "That's water. You can only order something that belongs there, such as a bridge."
+  :no_route => "The carrier can't get there. A plot has to touch a lane that leads to the post office."
+}
