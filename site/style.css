@@ -19,6 +19,6 @@
   --step-time: 320ms;
 }
 
-body, .page { background: var(--desk); color: var(--ink) }
+html, .page { background: var(--desk); color: var(--ink) }
 
 @media (prefers-reduced-motion: reduce) { :root { --step-time: 0s } }

@@ -10,7 +10,11 @@ view Page() {
     <header>
       <h1>"Rain on the Plans"</h1>
       <div class="tools">
-        <button class="ghost" disabled={play.journal.letters.is_empty()} on.click={play.undo()}>
+        <button
+          class="ghost"
+          disabled={play.is_busy or play.journal.letters.is_empty()}
+          on.click={play.undo()}
+        >
           <Icon name={icons.undo_2}/><span>"Undo"</span>
         </button>
       </div>

@@ -1,4 +1,4 @@
-import test_tabs { css, open_tab }
+import test_tabs { css, open_tab, wait }
 import ./page_steps { built, click_times, plot, post, promised }
 
 with test_tabs
@@ -6,7 +6,7 @@ with test_tabs
 test "the first screen shows a bridge on its way to becoming a ridge" {
   tab = open_tab("/")
   expect tab.is_visible("To the builder at F3, 6 steps away")
-  expect promised(tab) == ["RIDGE"] and tab.is_visible("Loses B at C4.")
+  expect promised(tab) == ["RIDGE"] and tab.is_visible("The rain will take B at C4.")
   expect tab.texts(css(".writing del")) == ["B"] and tab.texts(css(".forecast text")) == ["RIDGE"]
   expect tab.texts(css(".drop[data-plot=C4]")) == ["B"] and tab.count(css(".drop")) == 1
   expect tab.attribute(css(".trail"), "points")
@@ -17,7 +17,7 @@ test "waiting changes the preview, and a wait can be taken back" {
   tab = open_tab("/")
   expect tab.is_disabled("Take back a wait")
   click_times(tab, "Wait", 2)
-  expect promised(tab) == ["BRIDGE"] and tab.is_visible("Stays dry all the way.")
+  expect promised(tab) == ["BRIDGE"] and tab.is_visible("It will stay dry all the way.")
   expect tab.count(css(".drop")) == 0
   tab.click("Take back a wait")
   expect promised(tab) == ["RIDGE"]
@@ -69,4 +69,48 @@ test "the game can be played when nothing can be saved" {
   click_times(tab, "Wait", 2)
   post(tab)
   expect built(tab, "F3") == "bridge"
+}
+
+test "the carrier walks the route, and the letter changes where the preview said it would" {
+  tab = open_tab("/")
+  tab.click("Post it")
+  var seen = List<Text>()
+  while tab.is_visible("Skip") {
+    expect built(tab, "F3") is none and promised(tab) == ["RIDGE"]
+    at = tab.attribute(css(".carrier[data-plot]"), "data-plot") else "nowhere"
+    sight = "{at} {tab.texts(css(".carrier text")).join("")}"
+    if seen.last() != sight { seen.push(sight) }
+    wait(50ms)
+  }
+
+  expect seen.join(", ")
+    == "B5 BRIDGE, C5 BRIDGE, C4 BRIDGE, C4 RIDGE, C3 RIDGE, D3 RIDGE, E3 RIDGE, F3 RIDGE"
+  expect built(tab, "F3") == "ridge" and tab.count(css(".carrier")) == 0
+}
+
+test "a letter on its way can't be sent twice, or readdressed" {
+  tab = open_tab("/")
+  tab.double_click("Post it")
+  tab.click(plot("D4"))
+  expect tab.is_disabled("house") and tab.is_disabled("Undo")
+  expect tab.is_visible("To the builder at F3, 6 steps away")
+  wait(10s)
+  tab.click("Undo")
+  expect built(tab, "F3") is none and tab.is_disabled("Undo")
+}
+
+test "a reload in the middle of a trip loses nothing" {
+  tab = open_tab("/")
+  tab.click("Post it")
+  wait(500ms)
+  tab.reload()
+  expect built(tab, "F3") == "ridge" and not tab.is_visible("Skip")
+}
+
+test "a trip that was skipped doesn't come back to disturb the next letter" {
+  tab = open_tab("/")
+  post(tab)
+  tab.click(plot("C2"))
+  wait(10s)
+  expect tab.is_visible("To the builder at C2, 4 steps away") and not tab.is_visible("Skip")
 }

@@ -16,4 +16,7 @@ pub fn built(tab: BrowserTab, address: Str) -> Text? {
   if tab.count(tile) == 0 { none } else { tab.attribute(tile, "data-word") }
 }
 
-pub fn post(tab: BrowserTab) { tab.click("Post it") }
+pub fn post(tab: BrowserTab) {
+  tab.click("Post it")
+  tab.click("Skip")
+}

@@ -1,17 +1,28 @@
 // The page's state. The views read it, and change it only through the functions here.
 import storage
+import ./delivery { Delivery }
 import ./grid { Plot, plot_at }
 import ./journal { Change }
 import ./levels
 import ./progress { Progress }
+import ./trip { Trip }
 import ./words { Word }
+
+// The carrier's pace, which `--step-time` in style.css has to match.
+const step_time = 320ms
+const pause_time = 700ms
 
 live store = storage.slot("rain-on-the-plans", Progress {})
 
-pub live shown = @store.value
+pub var trip: Trip? = none
+
+// Until a trip ends, the page shows things as they were when the letter was posted.
+pub live shown = if @trip is some(trip) { trip.before } else { @store.value }
 pub live level = levels.named(@shown.level_id)
 pub live journal = @shown.journal(@level)
 pub live game = @journal.replay(@level)
+pub live time = @game.time + (@trip?.heading else 0)
+pub live is_busy = @trip is not none
 
 var chosen: Word? = none
 
@@ -27,14 +38,20 @@ pub live word = if @chosen is some(word) and @level.stock.has(word) {
 pub live preview = @address.map(plot => @game.preview(@word, plot))
 pub live delivery = if @preview is some(:accepted(delivery)) { some(delivery) } else { none }
 
-pub fn choose(next: Word) { @chosen = next }
-pub fn aim(plot: Plot) { @address = plot }
+pub fn choose(next: Word) {
+  if not @is_busy { @chosen = next }
+}
+
+pub fn aim(plot: Plot) {
+  if not @is_busy { @address = plot }
+}
 
 pub fn wait() { change_journal(:wait) }
 pub fn unwait() { change_journal(:unwait) }
 
 // The letter comes back to the desk, ready to be posted again at a better moment.
 pub fn undo() {
+  if @is_busy { return }
   letter = copy (@journal.letters.last() else return)
   change_journal(:undo)
   @chosen = letter.word
@@ -42,16 +59,46 @@ pub fn undo() {
 }
 
 fn change_journal(change: Change) {
+  if @is_busy { return }
   current = copy @level
   @store.change(saved => saved.change_journal(current, change))
 }
 
 pub fn post() {
+  if @is_busy { return }
   plot = @address else return
   (seen, current, sent) = (copy @shown, copy @level, @word)
 
   // If another tab has just moved the game on, the preview was out of date, so nothing is sent.
   posted =
     @store.change(saved => if saved == seen { saved.post(current, sent, plot) } else { none })
-  if posted is not none { @address = none }
+  if posted is some(delivery) { act_out(seen, delivery) }
+}
+
+action act_out(before: Progress, delivery: Delivery) {
+  restart if running
+
+  @trip = Trip { before, delivery }
+
+  // The carrier has to be drawn at the post office before a step from there can be animated.
+  await sleep(step_time / 2)
+  for step in 1..=delivery.steps() {
+    @trip = Trip { before, delivery, heading: step, reached: step - 1 }
+    await sleep(step_time)
+    @trip = Trip { before, delivery, heading: step, reached: step }
+    if delivery.loss_at(step) is not none { await sleep(pause_time) }
+  }
+
+  await sleep(pause_time)
+  end_trip()
+}
+
+pub fn skip_trip() {
+  act_out.stop()
+  end_trip()
+}
+
+fn end_trip() {
+  if @trip.take() is none { return }
+  @address = none
 }

@@ -31,13 +31,14 @@ pub fn lost_character(loss: Loss) -> Text { marks(loss.from)[loss.position].char
 pub fn account(delivery: Delivery) -> Text {
   losses = delivery.losses()
   if not losses.is_empty() {
-    return "Loses {losses.map(loss => "{lost_character(loss)} at {address(loss.plot)}").join(", ")}."
+    each_loss = losses.map(loss => "{lost_character(loss)} at {address(loss.plot)}")
+    return "The rain will take {each_loss.join(", ")}."
   }
 
   if delivery.stops.any(stop => stop.soaking is not none) {
-    "Gets wet, but the ink holds."
+    "It will get wet, but the ink will hold."
   } else {
-    "Stays dry all the way."
+    "It will stay dry all the way."
   }
 }
 

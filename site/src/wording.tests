@@ -14,7 +14,7 @@ test "each loss is traced back to its place in the word that was posted" {
     == [none, none, :west, none, none, none]
   expect marks_after(delivery, 3).map(mark => mark.washed_by)
     == [none, none, :west, none, :east, none]
-  expect account(delivery) == "Loses R at B1, A at B2."
+  expect account(delivery) == "The rain will take R at B1, A at B2."
 }
 
 test "a soaking that takes nothing is still mentioned" {
@@ -22,5 +22,5 @@ test "a soaking that takes nothing is still mentioned" {
     Stop { plot: 0, soaking: none, word: :lane },
     Stop { plot: 1, soaking: :west, word: :lane },
   ]
-  expect account(Delivery { stops }) == "Gets wet, but the ink holds."
+  expect account(Delivery { stops }) == "It will get wet, but the ink will hold."
 }

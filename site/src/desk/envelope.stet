@@ -26,7 +26,7 @@ view Outlook(delivery: Delivery) {
   <p class="to">
     "To the builder at {address(delivery.goal())}, {delivery.steps().with_noun("step", "steps")} away"
   </p>
-  <Writing marks={wording.marks_after(delivery, delivery.steps())}/>
+  <Writing marks={wording.marks_after(delivery, play.trip?.reached else delivery.steps())}/>
   <div class="outcome">
     <Picture word={delivery.arrives()}/>
     <div>
@@ -53,13 +53,17 @@ pub view Controls() {
     <button
       class="icon"
       aria-label="Take back a wait"
-      disabled={play.journal.waits == 0}
+      disabled={play.is_busy or play.journal.waits == 0}
       on.click={play.unwait()}
     >
       <Icon name={icons.step_back}/>
     </button>
-    <button on.click={play.wait()}><Icon name={icons.hourglass}/>"Wait"</button>
-    <button class="primary" disabled={play.delivery is none} on.click={play.post()}>
+    if play.is_busy {
+      <button on.click={play.skip_trip()}><Icon name={icons.fast_forward}/>"Skip"</button>
+    } else {
+      <button on.click={play.wait()}><Icon name={icons.hourglass}/>"Wait"</button>
+    }
+    <button class="primary" disabled={play.is_busy or play.delivery is none} on.click={play.post()}>
       <Icon name={icons.send}/>"Post it"
     </button>
   </div>

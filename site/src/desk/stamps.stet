@@ -5,7 +5,12 @@ import ../play
 pub view Stamps() {
   <div class="stamps" class.many={play.level.stock.size > 5} role="group" aria-label="Words">
     for word in play.level.stock {
-      <button class="plain" aria-pressed={play.word == word} on.click={play.choose(word)}>
+      <button
+        class="plain"
+        disabled={play.is_busy}
+        aria-pressed={play.word == word}
+        on.click={play.choose(word)}
+      >
         <Picture word={word}/>
         {word.name}
       </button>

@@ -10,6 +10,5 @@
 }
 
 .plots button { min-width: 0; min-height: 0; height: auto; padding: 0; border-radius: 14%; background: none; cursor: pointer; touch-action: manipulation }
-@media (hover: hover) { .plots button:hover { background: #ffffff38; box-shadow: inset 0 0 0 2px #ffffffb0 } }
-.plots button[aria-pressed=true] { box-shadow: inset 0 0 0 3px var(--post-red) }
+@media (hover: hover) { .plots button[aria-pressed=false]:hover { background: #ffffff38; box-shadow: inset 0 0 0 2px #ffffffb0 } }
 .plots button.refused { box-shadow: inset 0 0 0 3px var(--ink); background: repeating-linear-gradient(45deg, #37324a30 0 4px, transparent 4px 10px) }

@@ -6,6 +6,7 @@ import ../play
 import ./forecast { Forecast, Trail }
 import ./landscape { Ground, Tiles, view_box }
 import ./sky { Sky }
+import ./walkers { CarriedWord, Walkers }
 
 pub view Board() {
   live land = play.game.land
@@ -13,13 +14,18 @@ pub view Board() {
   <div class="board" key={play.level.id}>
     <svg class="landscape" viewBox={view_box} aria-hidden="true">
       <Ground land={@land}/>
+      if play.delivery is some(delivery) { <Trail delivery={delivery}/> }
       <Tiles land={@land} are_covered={false}/>
     </svg>
     <svg class="landscape" viewBox={view_box} aria-hidden="true">
-      if play.delivery is some(delivery) { <Trail delivery={delivery}/> }
+      if play.trip is some(trip) { <Walkers trip={trip}/> }
       <Tiles land={@land} are_covered={true}/>
-      <Sky showers={play.game.showers} time={play.game.time}/>
-      if play.delivery is some(delivery) { <Forecast delivery={delivery}/> }
+      <Sky showers={play.game.showers} time={play.time}/>
+      if play.trip is some(trip) {
+        <CarriedWord trip={trip}/>
+      } else if play.delivery is some(delivery) {
+        <Forecast delivery={delivery}/>
+      }
     </svg>
     <div class="plots" role="group" aria-label="Plots">
       for plot in 0..plot_count { <PlotButton land={@land} plot={plot}/> }
