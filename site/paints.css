@@ -41,3 +41,9 @@
 @keyframes bob { from { translate: 0 -2px; rotate: -2deg } to { translate: 0 2px; rotate: 2deg } }
 @keyframes flicker { to { scale: .9 1.12 } }
 @keyframes rise { to { translate: 0 -5px; opacity: .65 } }
+
+/* Any drawing becomes a blueprint by losing its paint, and swapping its ink for white. */
+.blueprint { --ink: #fff }
+.blueprint :is(path, rect, circle, ellipse)[class]:not([class=fine]) { --paint: var(--blueprint) }
+.blueprint .shadow { display: none }
+.blueprint * { animation: none !important }

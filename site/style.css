@@ -9,6 +9,7 @@
   --desk: #f0e4cc;
   --paper: #fffcf4;
   --post-red: #c2412d;
+  --blueprint: #2b5a96;
   --west-rain: #2f66ad;
   --east-rain: #7d45a8;
   --lift: 0 1px 2px #5b432426, 0 6px 16px -6px #5b43244d;

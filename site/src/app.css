@@ -18,6 +18,7 @@ main {
 }
 
 .map { grid-area: map }
+.brief { grid-area: brief; padding-top: 14px }
 .desk { grid-area: desk; display: grid; grid-template-columns: minmax(0, 1fr); align-content: start; gap: 12px }
 
 @media (max-width: 820px) {
@@ -26,5 +27,9 @@ main {
   h1 { margin: 0; font-size: 20px }
   main { grid-template: "brief" "map" "desk" / minmax(0, 1fr); gap: 6px }
   .map { margin: 0 -6px 0 -10px }
+  .brief { padding: 0 }
   .desk { gap: 8px }
+  .tools { gap: 0 }
+  .tools button { width: 34px; min-width: 0; padding: 0 }
+  .label { display: none }
 }

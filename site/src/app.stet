@@ -1,31 +1,86 @@
 // Rain on the Plans: build a village by post, while showers wash letters off the mail.
 import icons { Icon }
+import widgets/dialog
+import ./desk/commission { Commission, Thanks }
 import ./desk/envelope { Controls, Envelope }
 import ./desk/stamps { Stamps }
+import ./dialogs/frame { Frame }
+import ./dialogs/villages { Villages }
 import ./map/board { Board }
 import ./play
+
+type Folder = villages
+
+var open_folder: Folder? = none
 
 view Page() {
   <div class="page light">
     <header>
       <h1>"Rain on the Plans"</h1>
-      <div class="tools">
-        <button
-          class="ghost"
-          disabled={play.is_busy or play.journal.letters.is_empty()}
-          on.click={play.undo()}
-        >
-          <Icon name={icons.undo_2}/><span>"Undo"</span>
-        </button>
-      </div>
+      <Tools/>
     </header>
     <main>
       <div class="map"><Board/></div>
+      <div class="brief"><Commission/></div>
       <div class="desk">
-        <Stamps/>
-        <Envelope/>
-        <Controls/>
+        if play.is_finished {
+          <Thanks/>
+        } else {
+          <Stamps/>
+          <Envelope/>
+          <Controls/>
+        }
       </div>
     </main>
+    if @open_folder is some(folder) { <OpenFolder folder={folder}/> }
+    <dialog.ConfirmDialog/>
   </div>
+}
+
+view Tools() {
+  live has_letters = not play.is_busy and not play.journal.letters.is_empty()
+
+  <div class="tools">
+    <Tool label="Undo" disabled={not @has_letters} on.click={play.undo()}>
+      <Icon name={icons.undo_2}/>
+    </Tool>
+    <Tool label="Start over" disabled={not @has_letters} on.click={await confirm_start_over()}>
+      <Icon name={icons.rotate_ccw}/>
+    </Tool>
+    <Tool label="Villages" on.click={@open_folder = :villages}><Icon name={icons.map}/></Tool>
+  </div>
+}
+
+// On a narrow screen, only the icon shows.
+view Tool(label: Str, children: view(), ...button) {
+  <button class="ghost" aria-label={label} ...>children()<span class="label">{label}</span></button>
+}
+
+// A commission is a few letters' work, but the open country may be hours of it.
+fn confirm_start_over() {
+  level_id = copy play.level.id
+  if play.level.is_free_play() {
+    is_sure = await dialog.confirm(
+      "Clear the open country?",
+      detail: "All that you've built here will go. Your album will stay.",
+      accept: "Clear it",
+      is_destructive: true,
+    )
+    if not is_sure or play.level.id != level_id { return }
+  }
+
+  play.start_over()
+}
+
+view OpenFolder(folder: Folder) {
+  match folder {
+    :villages => <Frame title="Villages" on.close={@open_folder = none}>
+      <Villages
+        on.pick={
+          play.open(value)
+          @open_folder = none
+        }
+      />
+    </Frame>
+  }
 }

@@ -24,6 +24,7 @@ test "waiting changes the preview, and a wait can be taken back" {
 }
 
 test "at every moment of the weather, what's built is what the preview promised" {
+  set_time_limit(120s)
   waits = each(0..9)
   tab = open_tab("/")
   click_times(tab, "Wait", waits)

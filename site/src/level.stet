@@ -24,6 +24,10 @@ pub fn Level.start(self) -> Game { Game { land: @land, showers: @showers } }
 
 pub fn Wish.is_met(self, land: Land) -> Bool { land.tile(@plot) == @word }
 
+pub fn Level.wish_at(self, plot: Plot) -> Word? {
+  @wishes.first_where(wish => wish.plot == plot)?.word
+}
+
 // A level that has no wishes is for free play, and is never finished.
 pub fn Level.is_free_play(self) -> Bool { @wishes.is_empty() }
 

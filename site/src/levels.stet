@@ -24,6 +24,11 @@ pub fn named(id: Str) -> Level { all.first_where(level => level.id == id) else f
 
 pub fn after(id: Str) -> Level? { all.get((try all.find_where(level => level.id == id)) + 1) }
 
+pub fn heading(level: Level) -> Text {
+  index = all.find_where(other => other.id == level.id) else panic("every level is listed")
+  if level.is_free_play() { level.title } else { "{index + 1}. {level.title}" }
+}
+
 fn shower(start: Str, length: Int, wind: Wind) -> Shower {
   Shower { start: plot_at(start), length, wind }
 }

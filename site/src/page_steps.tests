@@ -20,3 +20,14 @@ pub fn post(tab: BrowserTab) {
   tab.click("Post it")
   tab.click("Skip")
 }
+
+pub fn send(tab: BrowserTab, word: Str, address: Str) {
+  tab.click(css(".stamps button", text: word))
+  tab.click(plot(address))
+  post(tab)
+}
+
+pub fn open_village(tab: BrowserTab, heading: Str) {
+  tab.click("Villages")
+  tab.click(css(".postcard", showing: heading))
+}

@@ -22,6 +22,7 @@ pub live level = levels.named(@shown.level_id)
 pub live journal = @shown.journal(@level)
 pub live game = @journal.replay(@level)
 pub live time = @game.time + (@trip?.heading else 0)
+pub live is_finished = @level.is_finished(@game.land)
 pub live is_busy = @trip is not none
 
 var chosen: Word? = none
@@ -43,11 +44,27 @@ pub fn choose(next: Word) {
 }
 
 pub fn aim(plot: Plot) {
-  if not @is_busy { @address = plot }
+  if not @is_busy and not @is_finished { @address = plot }
 }
 
 pub fn wait() { change_journal(:wait) }
 pub fn unwait() { change_journal(:unwait) }
+
+pub fn start_over() {
+  change_journal(:start_over)
+  clear_desk()
+}
+
+pub fn open(level_id: Str) {
+  skip_trip()
+  @store.change(saved => saved.level_id = level_id)
+  clear_desk()
+}
+
+fn clear_desk() {
+  @chosen = none
+  @address = none
+}
 
 // The letter comes back to the desk, ready to be posted again at a better moment.
 pub fn undo() {

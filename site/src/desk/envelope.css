@@ -26,6 +26,9 @@ p { margin: 0 }
 .outcome :global(.picture) { flex: none; width: 80px; border-radius: 10px; background: #d7e7b2 }
 .arrives strong { font: 700 22px var(--font-typed) }
 
+.verdict { font-size: 14px; font-weight: 600; color: var(--blueprint) }
+.verdict.as-planned { color: #2c7346 }
+
 .controls { display: flex; gap: 8px }
 .controls button { min-height: 46px; font-size: 16px; touch-action: manipulation }
 .controls .icon { width: 46px }

@@ -32,6 +32,13 @@ view Outlook(delivery: Delivery) {
     <div>
       <p class="arrives">"Will arrive as " <strong>{capitals(delivery.arrives())}</strong></p>
       <p class="note">{wording.account(delivery)}</p>
+      if play.level.wish_at(delivery.goal()) is some(wish) {
+        if wish == delivery.arrives() {
+          <p class="verdict as-planned">"That's the plan!"</p>
+        } else {
+          <p class="verdict">"The plan says {capitals(wish)}."</p>
+        }
+      }
     </div>
   </div>
 }

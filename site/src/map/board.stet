@@ -5,6 +5,7 @@ import ../land { Land }
 import ../play
 import ./forecast { Forecast, Trail }
 import ./landscape { Ground, Tiles, view_box }
+import ./plans { Plans }
 import ./sky { Sky }
 import ./walkers { CarriedWord, Walkers }
 
@@ -18,6 +19,7 @@ pub view Board() {
       <Tiles land={@land} are_covered={false}/>
     </svg>
     <svg class="landscape" viewBox={view_box} aria-hidden="true">
+      <Plans wishes={play.level.wishes} land={@land}/>
       if play.trip is some(trip) { <Walkers trip={trip}/> }
       <Tiles land={@land} are_covered={true}/>
       <Sky showers={play.game.showers} time={play.time}/>

@@ -1,0 +1,83 @@
+import test_tabs { BrowserTab, css, open_tab, wait }
+import ./app
+import ./levels
+import ./page_steps { built, click_times, open_village, plot, post, promised, send }
+import ./solutions
+
+with test_tabs
+
+fn solve(tab: BrowserTab, level_id: Str) {
+  for move in solutions.moves(level_id) {
+    click_times(tab, "Wait", move.waits)
+    send(tab, move.word.name, move.address)
+  }
+}
+
+test "every commission can be played through to a gold seal, one after another" {
+  set_time_limit(180s)
+  tab = open_tab("/")
+  for index, level in levels.all[..10] {
+    expect tab.texts(css(".commission h2")) == ["{index + 1}. {level.title}"]
+    solve(tab, level.id)
+    expect tab.is_visible("Built with {level.par} letters, which earns the gold seal.")
+    expect tab.count(css(".plan")) == 0
+    tab.click(css(".thanks .primary"))
+  }
+
+  expect tab.texts(css(".commission h2")) == ["Open country"]
+  tab.click("Villages")
+  expect tab.count(css(".postcard [aria-label='gold seal']")) == 10
+}
+
+test "a wish is ticked off only by its own word on its own plot" {
+  tab = open_tab("/")
+  expect tab.texts(css(".plan")) == ["BRIDGE", "HOUSE"] and tab.is_visible("The plan says BRIDGE.")
+  post(tab)
+  send(tab, "bridge", "D5")
+  expect built(tab, "F3") == "ridge" and built(tab, "D5") == "bridge"
+  expect tab.count(css(".wish.met")) == 0 and tab.is_visible("2 letters sent · gold seal for 2")
+  click_times(tab, "Wait", 3)
+  tab.click(plot("F3"))
+  expect tab.is_visible("That's the plan!")
+  post(tab)
+  expect tab.texts(css(".wish.met b")) == ["bridge"] and tab.texts(css(".plan")) == ["HOUSE"]
+}
+
+test "an extra letter earns the red seal, and playing again can improve on it" {
+  tab = open_tab("/")
+  post(tab)
+  click_times(tab, "Wait", 3)
+  solve(tab, "first_post")
+  expect tab.is_visible("Built with 3 letters. It can be done with 2, for the gold seal.")
+  tab.click("Play it again")
+  expect built(tab, "F3") is none and tab.is_visible("0 letters sent · gold seal for 2")
+  tab.click("Villages")
+  expect tab.count(css("[aria-label='red seal']")) == 1
+  tab.click("Close")
+  solve(tab, "first_post")
+  tab.click("Villages")
+  expect tab.count(css("[aria-label='red seal']")) == 0
+}
+
+test "leaving in the middle of a trip ends it, and the village is kept" {
+  tab = open_tab("/")
+  tab.click("Post it")
+  open_village(tab, "2. Happy accidents")
+  expect tab.count(css(".carrier")) == 0 and tab.texts(css(".writing")) == ["BEACON"]
+  wait(10s)
+  expect built(tab, "F3") == "lane" and promised(tab) == []
+  open_village(tab, "1. First post")
+  expect built(tab, "F3") == "ridge"
+}
+
+test "the open country is only cleared after a question" {
+  tab = open_tab("/")
+  open_village(tab, "Open country")
+  send(tab, "lane", "B5")
+  tab.click("Start over")
+  tab.click("Cancel")
+  expect built(tab, "B5") == "lane" and tab.is_visible("1 letter sent")
+  tab.click("Start over")
+  tab.click("Clear it")
+  expect built(tab, "B5") is none
+}

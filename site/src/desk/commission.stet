@@ -1,0 +1,78 @@
+// What the village has asked for, how it's going, and its thanks at the end.
+import icons { Icon }
+import ../grid { address }
+import ../level { Wish }
+import ../levels
+import ../play
+import ../progress { seal_for }
+import ./seal { WaxSeal }
+
+pub view Commission() {
+  <section class="commission" key={play.level.id}>
+    <h2>{levels.heading(play.level)}</h2>
+    <p>{play.level.brief}</p>
+    if not play.level.is_free_play() {
+      <ul>
+        for wish in play.level.wishes key wish.plot { <WishItem wish={wish}/> }
+      </ul>
+    }
+    <details>
+      <summary>
+        <span class="tally">{@tally}</span>
+        <span class="hint">"Hint"</span>
+      </summary>
+      <p>{play.level.hint}</p>
+    </details>
+  </section>
+}
+
+live sent = play.game.letters_sent.with_noun("letter", "letters")
+
+live tally = if play.level.is_free_play() {
+  "{@sent} sent"
+} else {
+  "{@sent} sent · gold seal for {play.level.par}"
+}
+
+view WishItem(wish: Wish) {
+  live is_met = wish.is_met(play.game.land)
+
+  <li>
+    <button
+      class="plain wish"
+      class.met={@is_met}
+      disabled={play.is_finished}
+      on.click={play.aim(wish.plot)}
+    >
+      if @is_met {
+        <Icon name={icons.check}/>
+        <span class="sr-only">"Built: "</span>
+      }
+      <b>{wish.word.name}</b>
+      " {address(wish.plot)}"
+    </button>
+  </li>
+}
+
+pub view Thanks() {
+  live seal = seal_for(play.level, play.game.letters_sent)
+
+  <section class="thanks" role="status">
+    <WaxSeal seal={@seal}/>
+    <h2>"All as planned!"</h2>
+    <p>
+      match @seal {
+        :gold => "Built with {@sent}, which earns the gold seal."
+        :red => "Built with {@sent}. It can be done with {play.level.par}, for the gold seal."
+      }
+    </p>
+    <div class="row">
+      <button on.click={play.start_over()}>"Play it again"</button>
+      if levels.after(play.level.id) is some(next) {
+        <button class="primary" autofocus on.click={play.open(next.id)}>
+          if next.is_free_play() { "On to the open country" } else { "Next village" }
+        </button>
+      }
+    </div>
+  </section>
+}
