@@ -20,6 +20,10 @@
   --step-time: 320ms;
 }
 
+/* News of a find goes at the top, where it covers neither the map nor the buttons. */
+.toasts { --toasts-inset: 6px auto auto 28%; width: min(32rem, 70vw) }
+.toast { background: var(--paper); font: 16px/1.3 var(--font-heading) }
+
 html, .page { background: var(--desk); color: var(--ink) }
 
 @media (prefers-reduced-motion: reduce) { :root { --step-time: 0s } }

@@ -1,15 +1,17 @@
 // Rain on the Plans: build a village by post, while showers wash letters off the mail.
 import icons { Icon }
 import widgets/dialog
+import widgets/toasts
 import ./desk/commission { Commission, Thanks }
 import ./desk/envelope { Controls, Envelope }
 import ./desk/stamps { Stamps }
+import ./dialogs/album { Album }
 import ./dialogs/frame { Frame }
 import ./dialogs/villages { Villages }
 import ./map/board { Board }
 import ./play
 
-type Folder = villages
+type Folder = villages | album
 
 var open_folder: Folder? = none
 
@@ -34,6 +36,7 @@ view Page() {
     </main>
     if @open_folder is some(folder) { <OpenFolder folder={folder}/> }
     <dialog.ConfirmDialog/>
+    <toasts.ToastList/>
   </div>
 }
 
@@ -48,6 +51,7 @@ view Tools() {
       <Icon name={icons.rotate_ccw}/>
     </Tool>
     <Tool label="Villages" on.click={@open_folder = :villages}><Icon name={icons.map}/></Tool>
+    <Tool label="Album" on.click={@open_folder = :album}><Icon name={icons.book_open}/></Tool>
   </div>
 }
 
@@ -74,6 +78,7 @@ fn confirm_start_over() {
 
 view OpenFolder(folder: Folder) {
   match folder {
+    :album => <Frame title="Album" on.close={@open_folder = none}><Album/></Frame>
     :villages => <Frame title="Villages" on.close={@open_folder = none}>
       <Villages
         on.pick={

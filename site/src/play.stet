@@ -1,11 +1,13 @@
 // The page's state. The views read it, and change it only through the functions here.
 import storage
+import widgets/toasts
 import ./delivery { Delivery }
 import ./grid { Plot, plot_at }
 import ./journal { Change }
 import ./levels
 import ./progress { Progress }
 import ./trip { Trip }
+import ./wording { capitals }
 import ./words { Word }
 
 // The carrier's pace, which `--step-time` in style.css has to match.
@@ -116,6 +118,10 @@ pub fn skip_trip() {
 }
 
 fn end_trip() {
-  if @trip.take() is none { return }
+  ended = @trip.take() else return
   @address = none
+  built = ended.delivery.arrives()
+  if not ended.before.knows(built) {
+    toasts.show("New in your album: {capitals(built)}. {built.caption}")
+  }
 }

@@ -1,0 +1,42 @@
+// How the album arranges the vocabulary: each stocked word, with all that the rain can make of it.
+import ./wording { capitals }
+import ./words { Wind, Word }
+
+// The word itself, then what one soaking can leave, then two, and so on.
+pub fn generations(word: Word) -> List<List<Word>> {
+  var found = List<List<Word>>()
+  var latest: List<Word> = [word]
+  while not latest.is_empty() {
+    found.push(latest)
+    latest =
+      Word.all.filter(child => latest.any(parent => not winds_between(parent, child).is_empty()))
+  }
+
+  found
+}
+
+fn winds_between(parent: Word, child: Word) -> List<Wind> {
+  Wind.all.filter(wind => parent.smudge(wind)?.word == child)
+}
+
+// How to get a word. It doesn't name a parent that the player hasn't found yet.
+pub fn recipe(word: Word, is_known: fn(Word) -> Bool) -> Text {
+  if word.is_stocked { return "This one can be ordered." }
+  parent = Word.all.first_where(parent => not winds_between(parent, word).is_empty())
+    else panic("every accident has a parent")
+  if not is_known(parent) { return "Find the word before it first." }
+
+  shower = match winds_between(parent, word) {
+    [:west] => "a blue shower"
+    [:east] => "a purple shower"
+    else => "any shower"
+  }
+
+  "Soak {capitals(parent)} in {shower}."
+}
+
+expect generations(:stream) == [[:stream], [:steam], [:team, :stem], [:tea]]
+expect generations(:bridge) == [[:bridge], [:ridge, :bride], [:ride]]
+expect recipe(:pin, _ => true) == "Soak PINE in a purple shower."
+expect recipe(:tea, _ => true) == "Soak TEAM in any shower."
+expect recipe(:tea, word => word.is_stocked) == "Find the word before it first."
