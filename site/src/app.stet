@@ -1,22 +1,30 @@
 // Rain on the Plans: build a village by post, while showers wash letters off the mail.
 import icons { Icon }
 import widgets/dialog
+import widgets/shortcuts
 import widgets/toasts
 import ./desk/commission { Commission, Thanks }
 import ./desk/envelope { Controls, Envelope }
 import ./desk/stamps { Stamps }
 import ./dialogs/album { Album }
 import ./dialogs/frame { Frame }
+import ./dialogs/help { Help }
 import ./dialogs/villages { Villages }
+import ./keys
 import ./map/board { Board }
 import ./play
 
-type Folder = villages | album
+type Folder = villages | album | help
 
 var open_folder: Folder? = none
 
 view Page() {
-  <div class="page light">
+  var listener = shortcuts.Listener()
+
+  <div
+    class="page light"
+    on.keydown={if @listener.press(event, keys.commands) is some(shortcut) { keys.run(shortcut) }}
+  >
     <header>
       <h1>"Rain on the Plans"</h1>
       <Tools/>
@@ -52,6 +60,9 @@ view Tools() {
     </Tool>
     <Tool label="Villages" on.click={@open_folder = :villages}><Icon name={icons.map}/></Tool>
     <Tool label="Album" on.click={@open_folder = :album}><Icon name={icons.book_open}/></Tool>
+    <Tool label="How to play" on.click={@open_folder = :help}>
+      <Icon name={icons.circle_help}/>
+    </Tool>
   </div>
 }
 
@@ -78,6 +89,7 @@ fn confirm_start_over() {
 
 view OpenFolder(folder: Folder) {
   match folder {
+    :help => <Frame title="How to play" on.close={@open_folder = none}><Help/></Frame>
     :album => <Frame title="Album" on.close={@open_folder = none}><Album/></Frame>
     :villages => <Frame title="Villages" on.close={@open_folder = none}>
       <Villages

@@ -1,6 +1,6 @@
 // The map that's played on. Its pictures are stacked, so that falling rain doesn't repaint the
 // land.
-import ../grid { Plot, address, plot_count }
+import ../grid { Plot, Side, address, beside, plot_count }
 import ../land { Land }
 import ../play
 import ./forecast { Forecast, Trail }
@@ -42,8 +42,19 @@ view PlotButton(land: Land, plot: Plot) {
     aria-label="{address(plot)}, {contents(land, plot)}"
     aria-pressed={play.address == plot}
     class.refused={play.address == plot and play.preview is some(:refused(_))}
+    tabindex={if plot == (play.address else land.post_office) { 0 } else { -1 }}
     on.click={play.aim(plot)}
+    on.keydown.up.prevent={step(plot, :north)}
+    on.keydown.right.prevent={step(plot, :east)}
+    on.keydown.down.prevent={step(plot, :south)}
+    on.keydown.left.prevent={step(plot, :west)}
   ></button>
+}
+
+fn step(from: Plot, side: Side) {
+  next = beside(from, side) else return
+  play.aim(next)
+  Window.focus("plot-{address(next)}")
 }
 
 fn contents(land: Land, plot: Plot) -> Str {

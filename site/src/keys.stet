@@ -1,0 +1,29 @@
+// The keyboard's shortcuts.
+import widgets/shortcuts { Command }
+import ./play
+
+pub type Shortcut = next_word | wait | unwait | post | undo
+
+pub const commands: List<Command<Shortcut>> = [
+  Command { id: :next_word, label: "Next word", keys: "n" },
+  Command { id: :wait, label: "Wait", keys: "w" },
+  Command { id: :unwait, label: "Take back a wait", keys: "q" },
+  Command { id: :post, label: "Post it, or skip the walk", keys: "p" },
+  Command { id: :undo, label: "Undo", keys: "u" },
+]
+
+pub fn run(shortcut: Shortcut) {
+  match shortcut {
+    :next_word => next_word()
+    :wait => play.wait()
+    :unwait => play.unwait()
+    :post => if play.is_busy { play.skip_trip() } else { play.post() }
+    :undo => play.undo()
+  }
+}
+
+fn next_word() {
+  stock = copy play.level.stock
+  index = stock.find(play.word) else panic("the chosen word is in stock")
+  play.choose(stock[(index + 1) % stock.size])
+}

@@ -1,0 +1,44 @@
+import test_tabs { open_tab }
+import ./page_steps { built, plot, promised }
+
+with test_tabs
+
+fn press_each(tab: test_tabs.BrowserTab, keys: Str) {
+  for key in keys.words() { tab.press(key) }
+}
+
+test "a village can be finished from the keyboard" {
+  tab = open_tab("/")
+  press_each(tab, "w w w q p p n w w w")
+  expect built(tab, "F3") == "bridge"
+  tab.focus(plot("F3"))
+  press_each(tab, "right right up")
+  expect tab.is_focused(plot("H2")) and promised(tab) == ["HOUSE"]
+  press_each(tab, "p p")
+  expect tab.is_visible("All as planned!") and tab.is_focused("Next village")
+}
+
+test "the arrows stop at the edge of the map" {
+  tab = open_tab("/")
+  tab.click(plot("I1"))
+  press_each(tab, "right up")
+  expect tab.is_focused(plot("I1"))
+}
+
+test "keys change nothing while a letter is on its way" {
+  tab = open_tab("/")
+  press_each(tab, "p w w u n")
+  expect promised(tab) == ["RIDGE"]
+  tab.press("p")
+  expect built(tab, "F3") == "ridge" and tab.is_disabled("Take back a wait")
+  tab.press("u")
+  expect built(tab, "F3") is none
+}
+
+test "keys change nothing behind the help" {
+  tab = open_tab("/")
+  tab.click("How to play")
+  expect tab.is_visible("BRIDGE → RIDGE") and tab.is_visible("BRIDGE → BRIDE")
+  press_each(tab, "w w p escape")
+  expect promised(tab) == ["RIDGE"] and built(tab, "F3") is none
+}
