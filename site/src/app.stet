@@ -13,6 +13,7 @@ import ./dialogs/villages { Villages }
 import ./keys
 import ./map/board { Board }
 import ./play
+import ./sound
 
 type Folder = villages | album | help
 
@@ -62,6 +63,9 @@ view Tools() {
     <Tool label="Album" on.click={@open_folder = :album}><Icon name={icons.book_open}/></Tool>
     <Tool label="How to play" on.click={@open_folder = :help}>
       <Icon name={icons.circle_help}/>
+    </Tool>
+    <Tool label={if sound.is_on { "Mute" } else { "Unmute" }} on.click={sound.toggle()}>
+      <Icon name={if sound.is_on { icons.volume_2 } else { icons.volume_x }}/>
     </Tool>
   </div>
 }

@@ -115,3 +115,10 @@ test "a trip that was skipped doesn't come back to disturb the next letter" {
   wait(10s)
   expect tab.is_visible("To the builder at C2, 4 steps away") and not tab.is_visible("Skip")
 }
+
+test "the sound stays off once it's been turned off" {
+  tab = open_tab("/")
+  tab.click("Mute")
+  tab.reload()
+  expect tab.is_visible("Unmute") and not tab.is_visible("Mute")
+}

@@ -6,6 +6,7 @@ import ./grid { Plot, plot_at }
 import ./journal { Change }
 import ./levels
 import ./progress { Progress }
+import ./sound
 import ./trip { Trip }
 import ./wording { capitals }
 import ./words { Word }
@@ -105,9 +106,13 @@ action act_out(before: Progress, delivery: Delivery) {
     @trip = Trip { before, delivery, heading: step, reached: step - 1 }
     await sleep(step_time)
     @trip = Trip { before, delivery, heading: step, reached: step }
-    if delivery.loss_at(step) is not none { await sleep(pause_time) }
+    if delivery.loss_at(step) is not none {
+      sound.drip()
+      await sleep(pause_time)
+    }
   }
 
+  sound.knock()
   await sleep(pause_time)
   end_trip()
 }
@@ -120,6 +125,7 @@ pub fn skip_trip() {
 fn end_trip() {
   ended = @trip.take() else return
   @address = none
+  if @is_finished { sound.fanfare() }
   built = ended.delivery.arrives()
   if not ended.before.knows(built) {
     toasts.show("New in your album: {capitals(built)}. {built.caption}")
