@@ -20,8 +20,9 @@
   --step-time: 320ms;
 }
 
-/* News of a find goes at the top, where it covers neither the map nor the buttons. */
-.toasts { --toasts-inset: 6px auto auto 28%; width: min(32rem, 70vw) }
+/* News of a find goes over the title, or on a phone over the brief, so that it covers no button. */
+.toasts { --toasts-inset: 0 auto auto 12px; width: min(33rem, 100vw - 24px) }
+@media (max-width: 820px) { .toasts { --toasts-inset: 42px auto auto 12px } }
 .toast { background: var(--paper); font: 16px/1.3 var(--font-heading) }
 
 html, .page { background: var(--desk); color: var(--ink) }

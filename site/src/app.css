@@ -21,15 +21,16 @@ main {
 .brief { grid-area: brief; padding-top: 14px }
 .desk { grid-area: desk; display: grid; grid-template-columns: minmax(0, 1fr); align-content: start; gap: 12px }
 
+@media (max-width: 1140px) { .label { display: none } }
+
 @media (max-width: 820px) {
   .page { padding: 0 10px 16px }
   header { min-height: 48px }
-  h1 { margin: 0; font-size: 20px }
+  h1 { margin: 0; font-size: min(20px, 5vw) }
   main { grid-template: "brief" "map" "desk" / minmax(0, 1fr); gap: 6px }
   .map { margin: 0 -6px 0 -10px }
   .brief { padding: 0 }
   .desk { gap: 8px }
   .tools { gap: 0 }
-  .tools button { width: 34px; min-width: 0; padding: 0 }
-  .label { display: none }
+  .tools button { width: min(34px, 8.6vw); min-width: 0; padding: 0 }
 }

@@ -16,6 +16,9 @@ fn solve(tab: BrowserTab, level_id: Str) {
 test "every commission can be played through to a gold seal, one after another" {
   set_time_limit(180s)
   tab = open_tab("/")
+
+  // Sound would move the test to Chromium, which is much slower.
+  tab.click("Mute")
   for index, level in levels.all[..10] {
     expect tab.texts(css(".commission h2")) == ["{index + 1}. {level.title}"]
     solve(tab, level.id)
@@ -31,9 +34,10 @@ test "every commission can be played through to a gold seal, one after another" 
 
 test "a wish is ticked off only by its own word on its own plot" {
   tab = open_tab("/")
-  expect tab.texts(css(".plan")) == ["BRIDGE", "HOUSE"] and tab.is_visible("The plan says BRIDGE.")
+  expect tab.is_visible("The plan says BRIDGE.")
   post(tab)
   send(tab, "bridge", "D5")
+  expect tab.texts(css(".plan")) == ["BRIDGE", "HOUSE"]
   expect built(tab, "F3") == "ridge" and built(tab, "D5") == "bridge"
   expect tab.count(css(".wish.met")) == 0 and tab.is_visible("2 letters sent · gold seal for 2")
   click_times(tab, "Wait", 3)

@@ -38,7 +38,8 @@ fn wish(word: Word, plot: Str) -> Wish { Wish { word, plot: plot_at(plot) } }
 const first_post = Level {
   id: "first_post",
   title: "First post",
-  brief: "The village wants a bridge, and a house on the far bank. Mind the shower on the way.",
+  brief: "Post a word, and the builder makes whatever it says when it arrives. Rain washes "
+    + "letters off, so it can pay to wait.",
   hint: "Wait until the letter will arrive as BRIDGE. Then the carrier can cross the river.",
   land: Land.parse("""
     p p . . . ~ . l p

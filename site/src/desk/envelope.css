@@ -15,7 +15,7 @@
 p { margin: 0 }
 .to { font: italic 15px var(--font-heading); color: var(--faded-ink) }
 .note { font-size: 14px; line-height: 1.35; color: var(--faded-ink) }
-.envelope > .note { padding-top: 12px }
+.about { font: 17px/1.3 var(--font-heading) }
 
 .writing { padding: 4px 0 6px; border-bottom: 1.5px dashed #d9ccb2; font: 700 44px/1.15 var(--font-typed); letter-spacing: .1em }
 .writing del { position: relative; display: inline-block; text-decoration: none; color: var(--rain); opacity: .55; filter: blur(1.3px); translate: 0 5px; rotate: 9deg; text-shadow: 0 5px 4px, 0 11px 7px }
@@ -31,6 +31,8 @@ p { margin: 0 }
 
 .controls { display: flex; gap: 8px }
 .controls button { min-height: 46px; font-size: 16px; touch-action: manipulation }
+.controls button:not(.primary) { background: var(--paper); box-shadow: var(--lift) }
+.controls button:not(.primary):hover { background: #fff }
 .controls .icon { width: 46px }
 .controls button:not(.icon) { flex: 1 }
 
@@ -38,7 +40,8 @@ p { margin: 0 }
 @keyframes run { from { opacity: 1; filter: none; translate: 0 0; rotate: 0deg } }
 
 @media (max-width: 820px) {
-  .envelope { height: 11.5rem; padding: 6px 10px }
+  .envelope { height: 11rem; padding: 4px 10px }
+  .controls { position: sticky; bottom: 0; padding: 6px 0; background: var(--desk) }
   .writing { padding: 0 0 4px; font-size: 32px }
   .outcome :global(.picture) { width: 64px }
 }

@@ -19,7 +19,13 @@ pub view Envelope() {
 view Unsent(note: Str) {
   <p class="to">"To the builder at {play.address.map(plot => address(plot)) else "…"}"</p>
   <Writing marks={wording.marks(play.word)}/>
-  <p class="note">{note}</p>
+  <div class="outcome">
+    <Picture word={play.word}/>
+    <div>
+      if play.address is none { <p class="about">{play.word.caption}</p> }
+      <p class="note">{note}</p>
+    </div>
+  </div>
 }
 
 view Outlook(delivery: Delivery) {

@@ -19,7 +19,8 @@ pub view Album() {
       <li>
         for depth, generation in families.generations(word) key depth {
           if depth > 0 { <span class="arrow" aria-hidden="true">"→"</span> }
-          for member in generation {
+          for index, member in generation key member {
+            if index > 0 { <i class="or">"or"</i> }
             <Entry word={member} is_picked={member == @picked} on.pick={@picked = member}/>
           }
         }

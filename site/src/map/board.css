@@ -11,4 +11,9 @@
 
 .plots button { min-width: 0; min-height: 0; height: auto; padding: 0; border-radius: 14%; background: none; cursor: pointer; touch-action: manipulation }
 @media (hover: hover) { .plots button[aria-pressed=false]:hover { background: #ffffff38; box-shadow: inset 0 0 0 2px #ffffffb0 } }
+
+/* A dashed outline shows the empty plots that the chosen word can be posted to. */
+.plots button { position: relative }
+.pegged[aria-pressed=false]::after { content: ""; position: absolute; inset: 30%; border: 2px dashed #5d8a4466; border-radius: 22% }
+
 .plots button.refused { box-shadow: inset 0 0 0 3px var(--ink); background: repeating-linear-gradient(45deg, #37324a30 0 4px, transparent 4px 10px) }

@@ -1,8 +1,10 @@
 // The map that's played on. Its pictures are stacked, so that falling rain doesn't repaint the
 // land.
+import ../game { suits_ground }
 import ../grid { Plot, Side, address, beside, plot_count }
 import ../land { Land }
 import ../play
+import ../route
 import ./forecast { Forecast, Trail }
 import ./landscape { Ground, Tiles, view_box }
 import ./plans { Plans }
@@ -11,6 +13,10 @@ import ./walkers { CarriedWord, Walkers }
 
 pub view Board() {
   live land = play.game.land
+  live routes = route.shortest_routes(@land)
+
+  // A blueprint makes way for the preview, and then for the builder.
+  live wishes = play.level.wishes.filter(wish => wish.plot != play.delivery?.goal())
 
   <div class="board" key={play.level.id}>
     <svg class="landscape" viewBox={view_box} aria-hidden="true">
@@ -19,10 +25,10 @@ pub view Board() {
       <Tiles land={@land} are_covered={false}/>
     </svg>
     <svg class="landscape" viewBox={view_box} aria-hidden="true">
-      <Plans wishes={play.level.wishes} land={@land}/>
       if play.trip is some(trip) { <Walkers trip={trip}/> }
       <Tiles land={@land} are_covered={true}/>
       <Sky showers={play.game.showers} time={play.time}/>
+      <Plans wishes={@wishes} land={@land}/>
       if play.trip is some(trip) {
         <CarriedWord trip={trip}/>
       } else if play.delivery is some(delivery) {
@@ -30,17 +36,27 @@ pub view Board() {
       }
     </svg>
     <div class="plots" role="group" aria-label="Plots">
-      for plot in 0..plot_count { <PlotButton land={@land} plot={plot}/> }
+      for plot in 0..plot_count {
+        <PlotButton land={@land} plot={plot} is_in_reach={@routes[plot] is not none}/>
+      }
     </div>
   </div>
 }
 
-view PlotButton(land: Land, plot: Plot) {
+view PlotButton(land: Land, plot: Plot, is_in_reach: Bool) {
+  live is_vacant = land.tile(plot) is none and play.level.wish_at(plot) is none
+  live is_pegged = is_in_reach
+    and @is_vacant
+    and suits_ground(land, play.word, plot)
+    and not play.is_busy
+    and not play.is_finished
+
   <button
     class="plain"
     id="plot-{address(plot)}"
     aria-label="{address(plot)}, {contents(land, plot)}"
     aria-pressed={play.address == plot}
+    class.pegged={@is_pegged}
     class.refused={play.address == plot and play.preview is some(:refused(_))}
     tabindex={if plot == (play.address else land.post_office) { 0 } else { -1 }}
     on.click={play.aim(plot)}

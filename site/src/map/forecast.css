@@ -1,5 +1,5 @@
 .trail { fill: none; stroke: var(--post-red); stroke-width: 7; stroke-dasharray: 0 14.3; stroke-linecap: round; stroke-linejoin: round }
-.paper { fill: #fffaf0; fill-opacity: .88; stroke: var(--post-red); stroke-width: 3.5 }
+.paper { fill: #fffaf0; stroke: var(--post-red); stroke-width: 3.5 }
 
 text { font: 700 19px var(--font-typed); text-anchor: middle }
 .drop path { stroke: #fff; stroke-width: 2.5 }

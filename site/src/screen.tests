@@ -1,0 +1,89 @@
+// Tests of what the map draws, and of the page as a whole.
+import test_tabs { BrowserTab, css, open_tab, wait }
+import ./page_steps { built, click_times, open_village, plot, promised, send }
+
+with test_tabs
+
+// Where each copy of a shower is drawn, in plots from the west edge.
+fn cloud_columns(tab: BrowserTab, wind: Str) -> List<Int> {
+  var found = List<Int>()
+  for column in -18..=18 {
+    if tab.count(css(".shower.from-{wind}[style*='translate: {column * 100}px']")) > 0 {
+      found.push(column)
+    }
+  }
+
+  found
+}
+
+test "showers are drawn where they are, drifting the way that their arrows point" {
+  tab = open_tab("/")
+  open_village(tab, "5. A wet wedding")
+  expect cloud_columns(tab, "west") == [-5, 4, 13] and cloud_columns(tab, "east") == [-8, 1, 10]
+  click_times(tab, "Wait", 2)
+  expect cloud_columns(tab, "west") == [-3, 6, 15] and cloud_columns(tab, "east") == [-1, 8, 17]
+
+  // D5 is one step from the post office.
+  send(tab, "lane", "D5")
+  expect cloud_columns(tab, "west") == [-2, 7, 16] and cloud_columns(tab, "east") == [-2, 7, 16]
+}
+
+test "an arcade keeps the mail dry under endless rain" {
+  tab = open_tab("/")
+  open_village(tab, "3. Under cover")
+  tab.click("maize")
+  tab.click(plot("H2"))
+  expect promised(tab) == ["MAZE"] and tab.is_visible("The rain will take I at E3.")
+  send(tab, "arcade", "E3")
+  tab.click("maize")
+  tab.click(plot("H2"))
+  expect promised(tab) == ["MAIZE"] and tab.count(css(".drop")) == 0
+}
+
+test "the empty plots in reach are marked, and water only for a word that suits it" {
+  tab = open_tab("/")
+  open_village(tab, "10. The edge of the world")
+  expect tab.count(css("#plot-E5.pegged")) == 1 and tab.count(css("#plot-F5.pegged")) == 0
+  tab.click("hedge")
+  expect tab.count(css("#plot-E5.pegged")) == 0 and tab.count(css("#plot-C4.pegged")) == 1
+}
+
+test "a save that can't be read starts a new game" {
+  tab = open_tab("/")
+  tab.store(:local, "rain-on-the-plans", `{"journals": 7`)
+  tab.reload()
+  expect promised(tab) == ["RIDGE"]
+}
+
+test "a saved letter that breaks the rules builds nothing" {
+  tab = open_tab("/")
+  letter = `{"word": "house", "plot": 16, "waits": 0}`
+  tab.store(
+    :local,
+    "rain-on-the-plans",
+    `{"journals": {"first_post": {"letters": [` + letter + "]}}}",
+  )
+  tab.reload()
+  expect built(tab, "H2") is none and not tab.is_disabled("Undo")
+}
+
+test "the page fits a small phone, with the longest note on the envelope" {
+  set_time_limit(120s)
+  tab = open_tab("/")
+  tab.resize(340, 640)
+  open_village(tab, "Open country")
+  tab.click("stable")
+  tab.click(plot("F1"))
+  click_times(tab, "Wait", 5)
+  expect tab.is_visible("The rain will take S at C2, B at D2, T at E2.")
+  expect not tab.overflows_horizontally(css("html"))
+  (note, envelope) = (tab.bounding_box(css(".note")), tab.bounding_box(css(".envelope")))
+  expect note.y + note.height < envelope.y + envelope.height
+}
+
+test "random clicking breaks nothing" {
+  set_time_limit(120s)
+  tab = open_tab("/")
+  tab.run_random_steps(120)
+  wait(10s)
+}
