@@ -77,7 +77,7 @@ const happy_accidents = Level {
 const under_cover = Level {
   id: "under_cover",
   title: "Under cover",
-  brief: "It never stops raining on the top road. An arcade keeps the mail dry, for better or "
+  brief: "It never stops raining along row 3. An arcade keeps the mail dry, for better or "
     + "worse.",
   hint: "You can build an arcade over a lane. Send for the maze first, while the lane is "
     + "still wet.",

@@ -119,6 +119,17 @@ pub view Bridge() {
   <path class="fine" d="M0 -6 v13 M-15 -4 l4 13 M15 -4 l-4 13 M-30 0 l9 14 M30 0 l-9 14"/>
 }
 
+// A bridge that runs from north to south, so that only its parapets show.
+pub view BridgeFromAbove() {
+  <path class="blue flat" d="M-30 -27 h60 v54 h-60Z"/>
+  <path class="sand flat" d="M-15 -42 q-10 42 0 84 h30 q10 -42 0 -84Z"/>
+  <path
+    class="stone"
+    d="M-14 -42 q-10 42 0 84 h-10 q-10 -42 0 -84Z M14 -42 q10 42 0 84 h10 q10 -42 0 -84Z"
+  />
+  <path class="fine" d="M-28 -21 h10 M-29 0 h10 M-28 21 h10 M28 -21 h-10 M29 0 h-10 M28 21 h-10"/>
+}
+
 // The map draws a lane itself, to join it up, so this is all that a lane's tile adds.
 pub view Pebbles() {
   <path class="streak wood" opacity=".6" stroke-width="2.5" d="M-8 -3 h2 M5 5 h3 M-2 8 h.5"/>

@@ -34,6 +34,12 @@ pub view Hedge() {
   <path class="streak lime" d="M-26 -7 h8 M-4 -9 h6 M16 -6 h9"/>
 }
 
+// The length of hedge that joins one to the next one south.
+pub view HedgeGoingSouth() {
+  <rect class="leaf" x="-13" y="-6" width="26" height="98" rx="9"/>
+  <path class="streak lime" d="M-5 14 h7 M-2 38 h7 M-6 62 h7"/>
+}
+
 pub view Maize() {
   <rect class="wood flat" x="-43" y="4" width="86" height="32" rx="12"/>
   for i, (x, y) in [(-13, 14), (14, 14), (-28, 29), (0, 30), (28, 29)] key i {

@@ -1,5 +1,6 @@
 // The village as it stands: the ground, and the tiles on it.
-import ../art/buildings { PostOffice }
+import ../art/buildings { BridgeFromAbove, PostOffice }
+import ../art/plants { HedgeGoingSouth }
 import ../art/tile { Tile }
 import ../grid { Plot, address, column_letter, columns, plot_count, rows }
 import ../land { Land }
@@ -83,12 +84,14 @@ view JoinedTile(land: Land, plot: Plot, word: Word) {
       <g transform="translate(50 -4) scale(.78)"><Tile word={word}/></g>
     }
     <g class="sprouts">
-      <g transform={if joins.is_bridge_turned(land, plot) { "rotate(90)" } else { "rotate(0)" }}>
-        <Tile word={word}/>
-      </g>
+      if joins.is_bridge_turned(land, plot) { <BridgeFromAbove/> } else { <Tile word={word}/> }
     </g>
     if joins.runs_on(land, plot, :south) {
-      <g transform="translate(0 50) scale(.78)"><Tile word={word}/></g>
+      if word == :hedge {
+        <HedgeGoingSouth/>
+      } else {
+        <g transform="translate(0 50) scale(.78)"><Tile word={word}/></g>
+      }
     }
   </g>
 }
