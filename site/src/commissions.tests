@@ -63,6 +63,14 @@ test "an extra letter earns the red seal, and playing again can improve on it" {
   expect tab.count(css("[aria-label='red seal']")) == 0
 }
 
+test "once another tab has finished the village, this one previews nothing" {
+  (tab, other) = (open_tab("/"), open_tab("/"))
+  other.click("Mute")
+  expect tab.count(css(".forecast")) == 1
+  solve(other, "first_post")
+  expect tab.is_visible("All as planned!") and tab.count(css(".forecast")) == 0
+}
+
 test "leaving in the middle of a trip ends it, and the village is kept" {
   tab = open_tab("/")
   tab.click("Post it")

@@ -39,7 +39,12 @@ pub live word = if @chosen is some(word) and @level.stock.has(word) {
   @level.stock[0]
 }
 
-pub live preview = @address.map(plot => @game.preview(@word, plot))
+pub live preview = if @is_finished {
+  none
+} else {
+  @address.map(plot => @game.preview(@word, plot))
+}
+
 pub live delivery = if @preview is some(:accepted(delivery)) { some(delivery) } else { none }
 
 pub fn choose(next: Word) {

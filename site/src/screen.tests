@@ -23,8 +23,12 @@ test "showers are drawn where they are, drifting the way that their arrows point
   click_times(tab, "Wait", 2)
   expect cloud_columns(tab, "west") == [-3, 6, 15] and cloud_columns(tab, "east") == [-1, 8, 17]
 
-  // D5 is one step from the post office.
-  send(tab, "lane", "D5")
+  // D5 is one step from the post office, and the showers take that step with the carrier.
+  tab.click(plot("D5"))
+  tab.click("Post it")
+  wait(500ms)
+  expect tab.is_visible("Skip") and cloud_columns(tab, "west") == [-2, 7, 16]
+  tab.click("Skip")
   expect cloud_columns(tab, "west") == [-2, 7, 16] and cloud_columns(tab, "east") == [-2, 7, 16]
 }
 
