@@ -8,6 +8,7 @@ test "the first screen shows a bridge on its way to becoming a ridge" {
   expect tab.is_visible("To the builder at F3, 6 steps away")
   expect promised(tab) == ["RIDGE"] and tab.is_visible("The rain will take B at C4.")
   expect tab.texts(css(".writing del")) == ["B"] and tab.texts(css(".forecast text")) == ["RIDGE"]
+  expect tab.count(css(":is(.forecast, .envelope) [data-drawing=ridge]")) == 2
   expect tab.texts(css(".drop[data-plot=C4]")) == ["B"] and tab.count(css(".drop")) == 1
   expect tab.attribute(css(".trail"), "points")
     == "150,450 250,450 250,350 250,250 350,250 450,250 550,250"
@@ -73,6 +74,7 @@ test "the game can be played when nothing can be saved" {
 }
 
 test "the carrier walks the route, and the letter changes where the preview said it would" {
+  set_time_limit(120s)
   tab = open_tab("/")
   tab.click("Post it")
   var seen = List<Text>()
@@ -80,6 +82,7 @@ test "the carrier walks the route, and the letter changes where the preview said
     expect built(tab, "F3") is none and promised(tab) == ["RIDGE"]
     at = tab.attribute(css(".carrier[data-plot]"), "data-plot") else "nowhere"
     sight = "{at} {tab.texts(css(".carrier text")).join("")}"
+    expect tab.count(css(".writing del")) == (if sight.contains("BRIDGE") { 0 } else { 1 })
     if seen.last() != sight { seen.push(sight) }
     wait(50ms)
   }

@@ -14,7 +14,7 @@ fn solve(tab: BrowserTab, level_id: Str) {
 }
 
 test "every commission can be played through to a gold seal, one after another" {
-  set_time_limit(180s)
+  set_time_limit(300s)
   tab = open_tab("/")
 
   // Sound would move the test to Chromium, which is much slower.

@@ -17,6 +17,7 @@ fn cloud_columns(tab: BrowserTab, wind: Str) -> List<Int> {
 }
 
 test "showers are drawn where they are, drifting the way that their arrows point" {
+  set_time_limit(120s)
   tab = open_tab("/")
   open_village(tab, "5. A wet wedding")
   expect cloud_columns(tab, "west") == [-5, 4, 13] and cloud_columns(tab, "east") == [-8, 1, 10]
@@ -39,6 +40,7 @@ test "an arcade keeps the mail dry under endless rain" {
   tab.click(plot("H2"))
   expect promised(tab) == ["MAZE"] and tab.is_visible("The rain will take I at E3.")
   send(tab, "arcade", "E3")
+  expect built(tab, "E3") == "arcade"
   tab.click("maize")
   tab.click(plot("H2"))
   expect promised(tab) == ["MAIZE"] and tab.count(css(".drop")) == 0

@@ -78,7 +78,7 @@ pub view Vignette(word: Word) {
     />
     :landmark => {}
   }
-  <Tile word={word}/>
+  <g data-drawing={word.name}><Tile word={word}/></g>
 }
 
 // A vignette to put among text, which should name it.
