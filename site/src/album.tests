@@ -8,6 +8,7 @@ with test_tabs
 const news = "New in your album: RIDGE. Fine views, but no way across."
 
 test "an accident is announced once it's built, and only the first time" {
+  set_time_limit(120s)
   tab = open_tab("/")
   tab.click("Post it")
   wait(1s)

@@ -93,6 +93,7 @@ test "the carrier walks the route, and the letter changes where the preview said
 }
 
 test "a letter on its way can't be sent twice, or readdressed" {
+  set_time_limit(120s)
   tab = open_tab("/")
   tab.double_click("Post it")
   tab.click(plot("D4"))

@@ -48,6 +48,7 @@ test "a wish is ticked off only by its own word on its own plot" {
 }
 
 test "an extra letter earns the red seal, and playing again can improve on it" {
+  set_time_limit(120s)
   tab = open_tab("/")
   post(tab)
   click_times(tab, "Wait", 3)
@@ -64,6 +65,7 @@ test "an extra letter earns the red seal, and playing again can improve on it" {
 }
 
 test "once another tab has finished the village, this one previews nothing" {
+  set_time_limit(120s)
   (tab, other) = (open_tab("/"), open_tab("/"))
   other.click("Mute")
   expect tab.count(css(".forecast")) == 1

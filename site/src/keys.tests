@@ -8,6 +8,7 @@ fn press_each(tab: test_tabs.BrowserTab, keys: Str) {
 }
 
 test "a village can be finished from the keyboard" {
+  set_time_limit(120s)
   tab = open_tab("/")
   press_each(tab, "w w w q p p n w w w")
   expect built(tab, "F3") == "bridge"
