@@ -77,8 +77,8 @@ fn clear_desk() {
 // The letter comes back to the desk, ready to be posted again at a better moment.
 pub fn undo() {
   if @is_busy { return }
-  letter = copy (@journal.letters.last() else return)
-  change_journal(:undo)
+  (seen, current) = (copy @shown, copy @level)
+  letter = @store.change(saved => saved.undo_as_seen(seen, current)) else return
   @chosen = letter.word
   @address = letter.plot
 }
@@ -93,10 +93,7 @@ pub fn post() {
   if @is_busy { return }
   plot = @address else return
   (seen, current, sent) = (copy @shown, copy @level, @word)
-
-  // If another tab has just moved the game on, the preview was out of date, so nothing is sent.
-  posted =
-    @store.change(saved => if saved == seen { saved.post(current, sent, plot) } else { none })
+  posted = @store.change(saved => saved.post_as_seen(seen, current, sent, plot))
   if posted is some(delivery) { act_out(seen, delivery) }
 }
 

@@ -3,7 +3,7 @@ import json { Json }
 import ./delivery { Delivery }
 import ./game { Game }
 import ./grid { Plot }
-import ./journal { Change, Journal }
+import ./journal { Change, Journal, Letter }
 import ./level { Level }
 import ./words { Word }
 
@@ -33,8 +33,33 @@ pub fn Progress.seal(self, level: Level) -> Seal? {
 // The album starts with the stocked words, and gains each accident that's built.
 pub fn Progress.knows(self, word: Word) -> Bool { word.is_stocked or @accidents.has(word) }
 
+// `seen` is the save that the preview was drawn from. If another tab has moved the game on since,
+// that preview is out of date, so nothing is sent.
+pub fn Progress.post_as_seen(
+  edit self,
+  seen: Progress,
+  level: Level,
+  word: Word,
+  plot: Plot,
+) -> Delivery? {
+  claim if old self != seen { result is none and identical(self, old self) }
+
+  if self == seen { @post(level, word, plot) } else { none }
+}
+
+// Returns the letter that was taken back. Like a preview, it has to be the one that the player saw.
+pub fn Progress.undo_as_seen(edit self, seen: Progress, level: Level) -> Letter? {
+  claim result == if old self == seen { seen.journal(level).letters.last() } else { none }
+  claim result is not none or identical(self, old self)
+
+  if self != seen { return none }
+  letter = copy (try seen.journal(level).letters.last())
+  @change_journal(level, :undo)
+  letter
+}
+
 // Returns what became of the letter, or none if it couldn't be posted.
-pub fn Progress.post(edit self, level: Level, word: Word, plot: Plot) -> Delivery? {
+fn Progress.post(edit self, level: Level, word: Word, plot: Plot) -> Delivery? {
   var game = @game(level)
   if level.is_finished(game.land) or not level.stock.has(word) { return none }
   :accepted(delivery) = game.preview(word, plot) else return none
