@@ -28,8 +28,10 @@ These come from SPEC.md:
 
 These were decided here, where it's silent:
 
-- A route keeps to lanes, arcades, arches and bridges, until its last step. Of routes that are
-  equally short, the carrier always takes the same one, which the preview draws.
+- A route keeps to lanes, arcades, arches and bridges, until its last step.
+- Of routes that are equally short, the carrier keeps north, and then west. To be exact, look at the
+  plots that only one of two routes crosses. The carrier avoids the last of them in reading order
+  (A1, B1, … I6). Saved villages are replayed by this, so it mustn't change.
 - Showers drift along their rows, one plot for each step or wait, and wrap round. They never move
   by the clock, so a preview can't go stale.
 - Each step in the rain is one soaking, and so is the last step, on to the plot itself.

@@ -1,4 +1,5 @@
-// The carrier's route, which is the shortest that the lanes allow.
+// The carrier's route, which is the shortest that the lanes allow. Of routes that are equally
+// short, it's the one with the lowest toll, which keeps north where it can, and then west.
 import ./grid { Plot, Side, are_adjacent, beside, plot_count }
 import ./land { Land }
 
@@ -14,21 +15,36 @@ spec fn can_step(land: Land, from: Plot, to: Plot) -> Bool {
   land.is_walkable(from) and are_adjacent(from, to)
 }
 
-// The shortest route to each plot, or none where the lanes don't lead. Whenever one more step
-// makes a better route to a plot, that replaces the old one, until no step does.
+// Each plot costs twice the one before it, and so more than all those before it together. Saved
+// villages are replayed by this, so it mustn't change.
+fn toll_at(plot: Plot) -> Int {
+  claim result == 1 << plot
+
+  1 << plot
+}
+
+spec fn toll(route: [Plot]) -> Int { route.sum(toll_at) }
+
+// The best route to each plot, or none where the lanes don't lead. Whenever one more step makes a
+// better route to a plot, that replaces the old one, until no step does.
 pub fn shortest_routes(land: Land) -> List<List<Plot>?> {
   claim are_routes(land, result)
-  claim every from: Plot {
-    every side: Side { shortcut(land, result, from, side) is none }
-  }
+  claim every from: Plot { is_settled(land, result, from) }
 
   var found: List<List<Plot>?> = List.filled(plot_count, none)
+  var tolls = List.filled(plot_count, 0)
   found[land.post_office] = some([land.post_office])
-  while find_shortcut(land, found) is some((from, to)) {
-    invariant are_routes(land, found)
+  tolls[land.post_office] = toll_at(land.post_office)
+  var start: Plot = 0
+  while find_shortcut(land, found, tolls, start) is some((from, to)) {
+    invariant are_routes(land, found) and are_tolls(found, tolls)
+    invariant every earlier in 0..start { is_settled(land, found, earlier) }
 
     route = found[from] else panic("a shortcut starts from a route")
+    prove toll(route + [to]) == toll(route) + toll_at(to)
     found[to] = route + [to]
+    tolls[to] = tolls[from] + toll_at(to)
+    start = min(from, to)
   }
 
   found
@@ -40,33 +56,74 @@ spec fn are_routes(land: Land, found: [List<Plot>?]) -> Bool {
   }
 }
 
-fn find_shortcut(land: Land, found: [List<Plot>?]) -> (Plot, Plot)? {
-  require found.size == plot_count
+spec fn are_tolls(found: [List<Plot>?], tolls: [Int]) -> Bool {
+  found.size == plot_count and tolls.size == plot_count and every plot: Plot {
+    if found[plot] is some(route) { tolls[plot] == toll(route) }
+  }
+}
 
-  for from in 0..plot_count {
+// No step from this plot makes a better route than the one that's been found.
+spec fn is_settled(land: Land, found: [List<Plot>?], from: Plot) -> Bool {
+  found.size == plot_count
+    and if land.is_walkable(from) and found[from] is some(route) {
+      every side: Side {
+        if beside(from, side) is some(to) {
+          found[to] is some(known) and not is_shortcut(route, to, known)
+        }
+      }
+    }
+}
+
+spec fn is_shortcut(route: [Plot], to: Plot, known: [Plot]) -> Bool {
+  route.size + 1 < known.size
+    or (route.size + 1 == known.size and toll(route) + toll_at(to) < toll(known))
+}
+
+spec fn is_as_good(route: [Plot], other: [Plot]) -> Bool {
+  route.size < other.size or (route.size == other.size and toll(route) <= toll(other))
+}
+
+// A step that makes a better route than any that's been found. None leaves a plot before `start`.
+fn find_shortcut(land: Land, found: [List<Plot>?], tolls: [Int], start: Plot) -> (Plot, Plot)? {
+  proved require are_tolls(found, tolls)
+  claim every plot in start..(result?.0 else plot_count) { is_settled(land, found, plot) }
+  claim if result is some((from, to)) {
+    start <= from
+      and can_step(land, from, to)
+      and found[from] is some(route)
+      and if found[to] is some(known) { is_shortcut(route, to, known) }
+  }
+
+  for from in start..plot_count {
+    invariant every plot in start..from { is_settled(land, found, plot) }
+
+    route = found[from] else continue
+    if not land.is_walkable(from) { continue }
     for side in Side.all {
-      if shortcut(land, found, from, side) is some(to) { return (from, to) }
+      to = beside(from, side) else continue
+      known = found[to] else return (from, to)
+      if route.size + 1 < known.size { return (from, to) }
+      if route.size + 1 == known.size and tolls[from] + toll_at(to) < tolls[to] {
+        return (from, to)
+      }
     }
   }
 
   none
 }
 
-// The plot on that side, if stepping there makes a better route than any that's been found.
-fn shortcut(land: Land, found: [List<Plot>?], from: Plot, side: Side) -> Plot? {
-  require found.size == plot_count
-
-  if found[from] is not some(route) or not land.is_walkable(from) { return none }
-  to = try beside(from, side)
-  if found[to] is some(known) and known.size <= route.size + 1 { none } else { to }
-}
-
-// If there's any route to a plot then one is found, and it's no longer than that one.
-pub proof fn none_is_shorter(land: Land, other: [Plot], goal: Plot) {
+// If there's any route to a plot then one is found. It's no longer than that one, and if it's just
+// as long then its toll is no higher.
+pub proof fn none_is_better(land: Land, other: [Plot], goal: Plot) {
   require is_route(land, other, goal)
-  claim shortest_routes(land)[goal] is some(route) and route.size <= other.size
+  claim shortest_routes(land)[goal] is some(route) and is_as_good(route, other)
 
   if other.size > 1 {
-    none_is_shorter(land, other[..other.size - 1], other[other.size - 2])
+    (before, from) = (other[..other.size - 1], other[other.size - 2])
+    none_is_better(land, before, from)
+    prove other == before + [goal]
+    prove toll(other) == toll(before) + toll_at(goal)
+    prove is_settled(land, shortest_routes(land), from)
+    prove any side: Side { beside(from, side) == goal }
   }
 }

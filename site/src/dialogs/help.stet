@@ -15,7 +15,8 @@ pub view Help() {
       </p>
       <p>
         "The carrier takes the shortest route by lanes, arcades, arches and bridges, and can step off "
-        "them on to one plot at the end. You can build over a lane, or over your own work."
+        "them on to one plot at the end. If two routes are as short, the carrier keeps north, and then "
+        "west. You can build over a lane, or over your own work."
       </p>
       <p>"Build each blueprint to finish a village. Waiting is free, and so is Undo."</p>
     </section>
