@@ -22,7 +22,7 @@ pub fn Game.preview(self, word: Word, plot: Plot) -> Preview {
 
   claim if result is :accepted(delivery) { delivery.goal() == plot }
 
-  if @land.ground(plot) == :listed { return :refused(:listed) }
+  if @land.is_listed(plot) { return :refused(:listed) }
   if @land.ground(plot) == :river and not word.suits_water() { return :refused(:river) }
   routes = route.shortest_routes(@land)
   plots = routes[plot] else return :refused(:no_route)
@@ -31,11 +31,7 @@ pub fn Game.preview(self, word: Word, plot: Plot) -> Preview {
 
 // This limits what may be ordered. Whatever the rain then makes of the order is built regardless.
 pub fn suits_ground(land: Land, word: Word, plot: Plot) -> Bool {
-  match land.ground(plot) {
-    :grass => true
-    :river => word.suits_water()
-    :listed => false
-  }
+  not land.is_listed(plot) and (land.ground(plot) == :grass or word.suits_water())
 }
 
 // Returns false, and changes nothing, if the letter is refused.
@@ -57,14 +53,22 @@ pub fn Game.post(edit self, word: Word, plot: Plot) -> Bool {
   claim result or identical(self, old self)
 
   // No letter can pull down old scenery, or dry up a river.
-  claim old @land.ground(plot) != :listed or not result
-  claim @land.ground(plot) == old @land.ground(plot)
+  claim not (old @land.cells[plot].is_listed and result)
+  claim @land.cells[plot] == Cell { ..old @land.cells[plot], tile: @land.cells[plot].tile }
 
   :accepted(delivery) = @preview(word, plot) else return false
   @land.cells[plot].tile = delivery.arrives()
   @time += delivery.steps()
   @letters_sent += 1
   true
+}
+
+// The carrier walks to the plot with a letter, but nothing is built.
+pub fn Game.walk_in_vain(edit self, plot: Plot) {
+  routes = route.shortest_routes(@land)
+  plots = routes[plot] else return
+  @time += plots.size - 1
+  @letters_sent += 1
 }
 
 pub fn Game.wait(edit self, steps: u32) { @time += steps }

@@ -16,8 +16,14 @@ pub fn Journal.replay(self, level: Level) -> Game {
   for letter in @letters {
     game.wait(letter.waits)
 
-    // A letter can only be refused here if the save was edited, or the level has changed.
-    _ = game.post(letter.word, letter.plot)
+    if game.land.is_listed(letter.plot) {
+      // The first release let a letter replace an old boat. Its walk still has to take its time, or
+      // the letters after it would meet other weather.
+      game.walk_in_vain(letter.plot)
+    } else {
+      // A letter can only be refused here if the save was edited, or the level has changed.
+      _ = game.post(letter.word, letter.plot)
+    }
   }
 
   game.wait(@waits)

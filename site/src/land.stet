@@ -2,15 +2,17 @@
 import ./grid { Plot, columns, plot_count, rows }
 import ./words { Word }
 
-// A plot's ground never changes. Listed ground has the post office or old scenery, which stays.
-pub type Ground = grass | river | listed
+// A plot's ground never changes.
+pub type Ground = grass | river
 
-pub data Cell { ground: Ground = :grass, tile: Word? = none }
+// A listed plot has the post office or old scenery, which stays.
+pub data Cell { ground: Ground = :grass, tile: Word? = none, is_listed: Bool = false }
 
 pub data Land { cells: List<Cell>, post_office: Plot } where cells.size == plot_count
 
 pub fn Land.tile(self, plot: Plot) -> Word? { @cells[plot].tile }
 pub fn Land.ground(self, plot: Plot) -> Ground { @cells[plot].ground }
+pub fn Land.is_listed(self, plot: Plot) -> Bool { @cells[plot].is_listed }
 
 pub fn Land.is_walkable(self, plot: Plot) -> Bool {
   plot == @post_office or @tile(plot)?.kind is some(:way | :covered_way | :crossing)
@@ -22,6 +24,22 @@ pub fn Land.is_covered(self, plot: Plot) -> Bool {
 
 pub fn Land.is_water(self, plot: Plot) -> Bool {
   @ground(plot) == :river or (@tile(plot) is some(word) and word.suits_water())
+}
+
+// On a map as it's first found, the scenery is the post office and every tile that isn't a way.
+pub fn Land.is_scenery(self, plot: Plot) -> Bool {
+  plot == @post_office
+    or (@cells[plot].tile is some(word) and word is not :lane | :arcade | :bridge)
+}
+
+pub fn Land.is_scenery_listed(self) -> Bool {
+  claim result == every plot: Plot { not @is_scenery(plot) or @cells[plot].is_listed }
+
+  for plot in 0..plot_count {
+    if @is_scenery(plot) and not @is_listed(plot) { return false }
+  }
+
+  true
 }
 
 // Reads a map that's written in the source, with a line for each row and a sign for each plot.
@@ -39,13 +57,13 @@ pub fn Land.parse(map: Str) -> Land {
 fn cell_for(sign: u8) -> Cell {
   match sign {
     '.' => Cell {}
-    'P' => Cell { ground: :listed }
+    'P' => Cell { is_listed: true }
     '=' => Cell { tile: :lane }
     '#' => Cell { tile: :arcade }
     '~' => Cell { ground: :river }
     'H' => Cell { ground: :river, tile: :bridge }
-    'o' => Cell { ground: :river, tile: :boat }
-    else => Cell { ground: :listed, tile: scenery_for(sign) }
+    'o' => Cell { ground: :river, tile: :boat, is_listed: true }
+    else => Cell { tile: scenery_for(sign), is_listed: true }
   }
 }
 

@@ -18,7 +18,7 @@ pub data Level {
   stock: List<Word>,
   wishes: List<Wish>,
   par: Int,
-}
+} where land.is_scenery_listed()
 
 pub fn Level.start(self) -> Game { Game { land: @land, showers: @showers } }
 

@@ -23,6 +23,22 @@ test "levels have ids of their own, and stock nothing that's meant to be an acci
   }
 }
 
+test "the old boat can't be built over, though the river beside it can" {
+  var game = edge_of_the_world.start()
+  expect game.post(:bridge, plot_at("E5"))
+  expect game.preview(:bridge, plot_at("E6")) == :refused(:listed)
+  expect not game.post(:bridge, plot_at("E6")) and game.land.tile(plot_at("E6")) == :boat
+}
+
+test "nothing is listed but the post office and the scenery" {
+  for level in all {
+    for plot in 0..plot_count {
+      is_scenery = level.land.tile(plot) is some(word) and word is not :lane | :arcade
+      expect level.land.is_listed(plot) == (is_scenery or plot == level.land.post_office)
+    }
+  }
+}
+
 // Otherwise a plot would be drawn with two winds, and only one of them would count.
 test "no two showers ever cover the same plot" {
   for level in all {
@@ -39,7 +55,7 @@ test "every word in the album can be had in the open country" {
   var arrived = Set<Word>()
   for plot, found in route.shortest_routes(game.land) {
     plots = found else continue
-    if game.land.ground(plot) != :grass { continue }
+    if game.land.ground(plot) != :grass or game.land.is_listed(plot) { continue }
     for time in 0..columns {
       for word in open_country.stock {
         arrived.add(walk(game.land, game.showers, time, plots, word).arrives())

@@ -12,6 +12,7 @@ import ./words { Word }
 
 // Several of these letters had two shortest routes, with different weather on each.
 const open_country_save: [u8] = embed "golden/open_country.json"
+const boat_save: [u8] = embed "golden/over_the_boat.json"
 
 // The plots that differ from how the level began, as in "F3 ridge, D4 house".
 fn changes(level: Level, land: Land) -> Text {
@@ -82,4 +83,13 @@ test "each level is filed and laid out as it was in the first release" {
     "edge_of_the_world 0f847fa5",
     "open_country bbfc9235",
   ]
+}
+
+// The first release let a bridge replace the boat at E6. The letters after it have to meet the
+// weather that they met then.
+test "a saved letter to an old boat builds nothing, and the rest of its village is as it was" {
+  level = levels.named("edge_of_the_world")
+  game = json.decode<Progress>(boat_save).game(level)
+  expect changes(level, game.land) == "B3 arch, D4 boa, E5 bridge"
+  expect game.time == 19 and game.letters_sent == 4
 }

@@ -89,7 +89,7 @@ pub fn footpaths(land: Land) -> Text {
   var paths = List<Text>()
   for plot in 0..plot_count {
     word = land.tile(plot) else continue
-    is_visited = word == :house or land.ground(plot) == :grass
+    is_visited = word == :house or (land.ground(plot) == :grass and not land.is_listed(plot))
     if is_visited
         and word.kind == :landmark
         and word != :hedge
