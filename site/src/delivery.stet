@@ -2,7 +2,7 @@
 import ./grid { Plot }
 import ./land { Land }
 import ./weather { Shower, rain_on }
-import ./words { Wind, Word }
+import ./words { Wind, Word, lacks_letter }
 
 // One plot of the walk. `word` is what the letter says after any soaking there.
 pub data Stop { plot: Plot, soaking: Wind?, word: Word }
@@ -40,6 +40,8 @@ pub fn Delivery.losses(self) -> List<Loss> {
 pub fn walk(land: Land, showers: [Shower], time: Int, route: [Plot], sent: Word) -> Delivery {
   require route.size > 0
   claim result.stops.size == route.size and result.sent() == sent
+  claim result.stops[0] == Stop { plot: route[0], soaking: none, word: sent }
+  claim result.steps() == route.size - 1 and result.arrives() == result.stops[route.size - 1].word
   claim every step, stop in result.stops { stop.plot == route[step] }
   claim every step in 1..route.size {
     follows(land, showers, time + step, result.stops[step - 1].word, result.stops[step])
@@ -47,6 +49,11 @@ pub fn walk(land: Land, showers: [Shower], time: Int, route: [Plot], sent: Word)
 
   // Mail that keeps under cover arrives as it was written, whatever the weather.
   claim if route.all(plot => land.is_covered(plot)) { result.arrives() == sent }
+
+  // No step adds a letter, swaps one, or takes two.
+  claim every step in 1..route.size {
+    is_at_most_one_short(result.stops[step - 1].word, result.stops[step].word)
+  }
 
   var stops: List<Stop> = [Stop { plot: route[0], soaking: none, word: sent }]
   var word = sent
@@ -63,6 +70,10 @@ pub fn walk(land: Land, showers: [Shower], time: Int, route: [Plot], sent: Word)
   }
 
   Delivery { stops }
+}
+
+spec fn is_at_most_one_short(before: Word, after: Word) -> Bool {
+  after == before or any position in 0..before.name.size { lacks_letter(before, after, position) }
 }
 
 // A letter is soaked once on each open plot where it's raining as the carrier gets there, and

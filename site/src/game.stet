@@ -22,6 +22,12 @@ pub fn Game.preview(self, word: Word, plot: Plot) -> Preview {
 
   claim if result is :accepted(delivery) { delivery.goal() == plot }
 
+  // The reason that's given for a refusal is true.
+  claim result != :refused(:listed) or @land.cells[plot].is_listed
+  claim result != :refused(:river)
+    or (@land.cells[plot].ground == :river and not word.suits_water())
+  claim result != :refused(:no_route) or shortest is none
+
   if @land.is_listed(plot) { return :refused(:listed) }
   if @land.ground(plot) == :river and not word.suits_water() { return :refused(:river) }
   routes = route.shortest_routes(@land)
@@ -31,6 +37,9 @@ pub fn Game.preview(self, word: Word, plot: Plot) -> Preview {
 
 // This limits what may be ordered. Whatever the rain then makes of the order is built regardless.
 pub fn suits_ground(land: Land, word: Word, plot: Plot) -> Bool {
+  spec cell = land.cells[plot]
+  claim result == not (cell.is_listed or (cell.ground == :river and not word.suits_water()))
+
   not land.is_listed(plot) and (land.ground(plot) == :grass or word.suits_water())
 }
 
@@ -41,7 +50,7 @@ pub fn Game.post(edit self, word: Word, plot: Plot) -> Bool {
 
   // The builder makes exactly the word that the preview showed, and touches no other plot.
   claim if shown is :accepted(delivery) {
-    @land.tile(plot) == delivery.arrives()
+    @land.cells[plot].tile == delivery.arrives()
       and @time == old @time + delivery.steps()
       and @letters_sent == old @letters_sent + 1
   }
@@ -50,6 +59,7 @@ pub fn Game.post(edit self, word: Word, plot: Plot) -> Bool {
     other == plot or @land.cells[other] == old @land.cells[other]
   }
 
+  claim @land.post_office == old @land.post_office and @showers == old @showers
   claim result or identical(self, old self)
 
   // No letter can pull down old scenery, or dry up a river.

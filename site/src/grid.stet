@@ -12,6 +12,8 @@ pub fn row(plot: Plot) -> Int { plot / columns }
 
 // Whether two plots share a side. Touching at a corner doesn't count.
 pub fn are_adjacent(a: Plot, b: Plot) -> Bool {
+  claim result == ((a - b).abs() == columns or ((a - b).abs() == 1 and a / columns == b / columns))
+
   (column(a) - column(b)).abs() + (row(a) - row(b)).abs() == 1
 }
 

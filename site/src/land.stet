@@ -15,10 +15,15 @@ pub fn Land.ground(self, plot: Plot) -> Ground { @cells[plot].ground }
 pub fn Land.is_listed(self, plot: Plot) -> Bool { @cells[plot].is_listed }
 
 pub fn Land.is_walkable(self, plot: Plot) -> Bool {
+  claim result
+    == (plot == @post_office or @cells[plot].tile is some(:lane | :arcade | :arch | :bridge))
+
   plot == @post_office or @tile(plot)?.kind is some(:way | :covered_way | :crossing)
 }
 
 pub fn Land.is_covered(self, plot: Plot) -> Bool {
+  claim result == (plot == @post_office or @cells[plot].tile is some(:arcade | :arch))
+
   plot == @post_office or @tile(plot)?.kind is some(:covered_way)
 }
 

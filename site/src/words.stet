@@ -57,7 +57,11 @@ pub table Word | kind: Kind   | is_stocked: Bool | caption: Str {
   bus          | :landmark    | false            | "Two more will be along shortly."
 }
 
-pub fn Word.suits_water(self) -> Bool { @kind is :water | :crossing }
+pub fn Word.suits_water(self) -> Bool {
+  claim result == (self is :bridge | :stream | :steam | :brook | :marsh | :boat | :wheel | :eel)
+
+  @kind is :water | :crossing
+}
 
 // Rain from the west strikes the start of a word first, and rain from the east strikes its end.
 pub type Wind = west | east
@@ -68,6 +72,7 @@ pub data Smudge { position: Size, word: Word }
 // The word that's left without the letter at `position`, if that's in the vocabulary.
 pub fn Word.without(self, position: Size) -> Word? {
   require position < @name.size
+  claim every shorter: Word { (result == shorter) == lacks_letter(self, shorter, position) }
 
   Word.from_name("{@name[..position]}{@name[position + 1..]}")
 }
@@ -97,7 +102,11 @@ pub fn Word.smudge(self, wind: Wind) -> Smudge? {
   found
 }
 
-pub fn Word.soaked(self, wind: Wind) -> Word { @smudge(wind)?.word else self }
+pub fn Word.soaked(self, wind: Wind) -> Word {
+  claim if @smudge(wind) is some(smudge) { result == smudge.word } else { result == self }
+
+  @smudge(wind)?.word else self
+}
 
 // Whether `shorter` is spelled as `longer` is, but for the one letter at `position`.
 pub fn lacks_letter(longer: Word, shorter: Word, position: Int) -> Bool {
