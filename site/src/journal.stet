@@ -1,7 +1,7 @@
 // What the player has done in one level. The village is worked out from this, so Undo only has to
 // forget a letter, and nothing that's saved can describe a village that breaks the rules.
 import ./game { Game }
-import ./grid { Plot }
+import ./grid { Plot, columns }
 import ./level { Level }
 import ./words { Word }
 
@@ -20,7 +20,7 @@ pub fn Journal.replay(self, level: Level) -> Game {
       // The first release let a letter replace an old boat. Its walk still has to take its time, or
       // the letters after it would meet other weather.
       game.walk_in_vain(letter.plot)
-    } else {
+    } else if level.can_order(game.land, letter.word) {
       // A letter can only be refused here if the save was edited, or the level has changed.
       _ = game.post(letter.word, letter.plot)
     }
@@ -40,7 +40,8 @@ pub type Change = wait | unwait | undo | start_over
 
 pub fn Journal.apply(edit self, change: Change) {
   match change {
-    :wait => @waits += 1
+    // The weather repeats after a lap of the map, so a full count can drop one to make room.
+    :wait => if @waits < u32.max_value() { @waits += 1 } else { @waits -= columns - 1 }
     :unwait => if @waits > 0 { @waits -= 1 }
     :undo => @undo()
     :start_over => self = Journal {}

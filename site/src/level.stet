@@ -34,3 +34,8 @@ pub fn Level.is_free_play(self) -> Bool { @wishes.is_empty() }
 pub fn Level.is_finished(self, land: Land) -> Bool {
   not @is_free_play() and @wishes.all(wish => wish.is_met(land))
 }
+
+// Only a word that's in stock can be ordered, and only until the level is finished.
+pub fn Level.can_order(self, land: Land, word: Word) -> Bool {
+  @stock.has(word) and not @is_finished(land)
+}

@@ -1,6 +1,8 @@
 // Steps and questions that the page's tests share.
 import test_tabs { BrowserTab, css }
 
+pub const save_key = "rain-on-the-plans"
+
 pub fn plot(address: Str) -> Text { css("#plot-{address}") }
 
 pub fn click_times(tab: BrowserTab, label: Str, times: Int) {

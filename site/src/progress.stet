@@ -26,12 +26,22 @@ pub fn Progress.journal(self, level: Level) -> Journal { @journals.get(level.id)
 
 pub fn Progress.game(self, level: Level) -> Game { @journal(level).replay(level) }
 
-pub fn Progress.seal(self, level: Level) -> Seal? {
-  seal_for(level, try @fewest_letters.get(level.id))
+// The fewest letters that the level has been finished with. A save may have been edited, so a
+// result that nobody could get is ignored. Each wish takes a letter, and free play has no finish.
+fn Progress.best(self, level: Level) -> Int? {
+  letters = try @fewest_letters.get(level.id)
+  if level.is_free_play() or letters < level.wishes.size { none } else { letters }
 }
+
+pub fn Progress.seal(self, level: Level) -> Seal? { seal_for(level, try @best(level)) }
 
 // The album starts with the stocked words, and gains each accident that's built.
 pub fn Progress.knows(self, word: Word) -> Bool { word.is_stocked or @accidents.has(word) }
+
+// This goes by the vocabulary, since an edited save may repeat a word, or list one that's stocked.
+pub fn Progress.accidents_found(self) -> Int {
+  Word.all.count(word => not word.is_stocked and @knows(word))
+}
 
 // `seen` is the save that the preview was drawn from. If another tab has moved the game on since,
 // that preview is out of date, so nothing is sent.
@@ -61,15 +71,14 @@ pub fn Progress.undo_as_seen(edit self, seen: Progress, level: Level) -> Letter?
 // Returns what became of the letter, or none if it couldn't be posted.
 fn Progress.post(edit self, level: Level, word: Word, plot: Plot) -> Delivery? {
   var game = @game(level)
-  if level.is_finished(game.land) or not level.stock.has(word) { return none }
+  if not level.can_order(game.land, word) { return none }
   :accepted(delivery) = game.preview(word, plot) else return none
   _ = game.post(word, plot)
 
   @journals.get_or_insert(level.id, Journal {}).add(word, plot)
   if not @knows(delivery.arrives()) { @accidents.push(delivery.arrives()) }
   if level.is_finished(game.land) {
-    edit fewest = @fewest_letters.get_or_insert(level.id, game.letters_sent)
-    fewest = min(fewest, game.letters_sent)
+    @fewest_letters[level.id] = min(@best(level) else game.letters_sent, game.letters_sent)
   }
 
   delivery

@@ -1,11 +1,9 @@
 // Tests of a tab that has missed another tab's move, as one that's frozen in the background does.
 import test_tabs { BrowserTab, css, open_tab }
 import ./app
-import ./page_steps { built, click_times, post, promised, send }
+import ./page_steps { built, click_times, post, promised, save_key, send }
 
 with test_tabs
-
-const save_key = "rain-on-the-plans"
 
 // Gives `tab` the save that was made in `other`, without telling it.
 fn miss_moves(tab: BrowserTab, other: BrowserTab) {

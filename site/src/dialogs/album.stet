@@ -11,7 +11,7 @@ pub view Album() {
   var picked = Word.bridge
 
   <p class="intro">
-    "You've found {play.shown.accidents.size} of the {accident_count} tiles that can only be had by accident. "
+    "You've found {play.shown.accidents_found()} of the {accident_count} tiles that can only be had by accident. "
     "Each arrow is a soaking."
   </p>
   <ul>
