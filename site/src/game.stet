@@ -43,6 +43,23 @@ pub fn suits_ground(land: Land, word: Word, plot: Plot) -> Bool {
   not land.is_listed(plot) and (land.ground(plot) == :grass or word.suits_water())
 }
 
+// `after` has the word that arrived, on the plot that it was sent to. The showers have drifted with
+// the carrier, the letter has been counted, and nothing else differs from `before`.
+pub spec fn is_delivered(before: Game, delivery: Delivery, after: Game) -> Bool {
+  after.time == before.time + delivery.steps()
+    and after.letters_sent == before.letters_sent + 1
+    and after.showers == before.showers
+    and after.land.post_office == before.land.post_office
+    and every plot: Plot {
+      after.land.cells[plot]
+        == if plot == delivery.goal() {
+          Cell { ..before.land.cells[plot], tile: delivery.arrives() }
+        } else {
+          before.land.cells[plot]
+        }
+    }
+}
+
 // Returns false, and changes nothing, if the letter is refused.
 pub fn Game.post(edit self, word: Word, plot: Plot) -> Bool {
   spec shown = old @preview(word, plot)
@@ -50,16 +67,9 @@ pub fn Game.post(edit self, word: Word, plot: Plot) -> Bool {
 
   // The builder makes exactly the word that the preview showed, and touches no other plot.
   claim if shown is :accepted(delivery) {
-    @land.cells[plot].tile == delivery.arrives()
-      and @time == old @time + delivery.steps()
-      and @letters_sent == old @letters_sent + 1
+    delivery.goal() == plot and is_delivered(old self, delivery, self)
   }
 
-  claim every other: Plot {
-    other == plot or @land.cells[other] == old @land.cells[other]
-  }
-
-  claim @land.post_office == old @land.post_office and @showers == old @showers
   claim result or identical(self, old self)
 
   // No letter can pull down old scenery, or dry up a river.
@@ -75,6 +85,8 @@ pub fn Game.post(edit self, word: Word, plot: Plot) -> Bool {
 
 // The carrier walks to the plot with a letter, but nothing is built.
 pub fn Game.walk_in_vain(edit self, plot: Plot) {
+  claim @land == old @land and @showers == old @showers
+
   routes = route.shortest_routes(@land)
   plots = routes[plot] else return
   @time += plots.size - 1

@@ -1,7 +1,8 @@
 // What the player has done in one level. The village is worked out from this, so Undo only has to
 // forget a letter, and nothing that's saved can describe a village that breaks the rules.
-import ./game { Game }
+import ./game { Game, is_delivered }
 import ./grid { Plot, columns }
+import ./land { Land }
 import ./level { Level }
 import ./words { Word }
 
@@ -12,27 +13,94 @@ pub data Letter { word: Word, plot: Plot, waits: u32 }
 pub data Journal { letters: List<Letter> = [], waits: u32 = 0 }
 
 pub fn Journal.replay(self, level: Level) -> Game {
-  var game = level.start()
-  for letter in @letters {
-    game.wait(letter.waits)
+  claim after_letters(level, @letters) is some(game) and result == waited(game, @waits)
 
-    if game.land.is_listed(letter.plot) {
-      // The first release let a letter replace an old boat. Its walk still has to take its time, or
-      // the letters after it would meet other weather.
-      game.walk_in_vain(letter.plot)
-    } else if level.can_order(game.land, letter.word) {
-      // A letter can only be refused here if the save was edited, or the level has changed.
-      _ = game.post(letter.word, letter.plot)
-    }
+  // Whatever has been saved, the post office, the old scenery and the rivers are where they were.
+  claim result.showers == level.showers and keeps_landscape(level.land, result.land)
+
+  var game = level.start()
+  for at, letter in @letters {
+    invariant after_letters(level, @letters[..at]) == game
+    invariant game.showers == level.showers and keeps_landscape(level.land, game.land)
+
+    game = resent(level, waited(game, letter.waits), letter.word, letter.plot)
   }
 
-  game.wait(@waits)
+  waited(game, @waits)
+}
+
+spec fn after_letters(level: Level, letters: [Letter]) -> Game? {
+  last = letters.last() else return level.start()
+  after_letter(level, try after_letters(level, letters[..letters.size - 1]), last)
+}
+
+// This is optional for the sake of the proofs, to which it's none if the call doesn't return.
+fn after_letter(level: Level, game: Game, letter: Letter) -> Game? {
+  resent(level, waited(game, letter.waits), letter.word, letter.plot)
+}
+
+spec fn keeps_landscape(first: Land, now: Land) -> Bool {
+  now.post_office == first.post_office and every plot: Plot {
+    now.cells[plot].ground == first.cells[plot].ground
+      and now.cells[plot].is_listed == first.cells[plot].is_listed
+      and (not first.is_scenery(plot) or now.cells[plot].tile == first.cells[plot].tile)
+  }
+}
+
+fn waited(take game: Game, steps: u32) -> Game {
+  game.wait(steps)
+  game
+}
+
+// A saved letter can only be turned away if the save was edited, or the rules have changed.
+fn resent(level: Level, take game: Game, word: Word, plot: Plot) -> Game {
+  spec is_ordered = level.can_order(old game.land, word)
+  claim is_ordered or result == old game
+  claim if is_ordered and (old game).preview(word, plot) is :accepted(delivery) {
+    is_delivered(old game, delivery, result)
+  }
+
+  if not level.can_order(game.land, word) { return game }
+  if game.land.is_listed(plot) {
+    // The first release let a letter replace an old boat. Its walk still has to take its time, or
+    // the letters after it would meet other weather.
+    game.walk_in_vain(plot)
+  } else {
+    _ = game.post(word, plot)
+  }
+
   game
 }
 
 pub fn Journal.add(edit self, word: Word, plot: Plot) {
+  claim is_added(old self, word, plot, self)
+
   @letters.push(Letter { word, plot, waits: @waits })
   @waits = 0
+}
+
+pub spec fn is_added(before: Journal, word: Word, plot: Plot, after: Journal) -> Bool {
+  after.letters == before.letters + [Letter { word, plot, waits: before.waits }]
+    and after.waits == 0
+}
+
+// Replaying a journal that has one more letter builds what that letter's preview showed.
+pub proof fn replays_as_previewed(
+  before: Journal,
+  word: Word,
+  plot: Plot,
+  after: Journal,
+  level: Level,
+) {
+  require is_added(before, word, plot, after)
+
+  claim if before.replay(level) returns game and after.replay(level) returns next {
+    if level.can_order(game.land, word) and game.preview(word, plot) returns :accepted(delivery) {
+      is_delivered(game, delivery, next)
+    }
+  }
+
+  prove after.letters[..after.letters.size - 1] == before.letters
 }
 
 // What the player can do besides posting a letter.

@@ -1,9 +1,9 @@
 // All that's saved: each level's journal, the best results, and the album.
 import json { Json }
 import ./delivery { Delivery }
-import ./game { Game }
+import ./game { Game, is_delivered }
 import ./grid { Plot }
-import ./journal { Change, Journal, Letter }
+import ./journal { Change, Journal, Letter, is_added }
 import ./level { Level }
 import ./words { Word }
 
@@ -43,8 +43,8 @@ pub fn Progress.accidents_found(self) -> Int {
   Word.all.count(word => not word.is_stocked and @knows(word))
 }
 
-// `seen` is the save that the preview was drawn from. If another tab has moved the game on since,
-// that preview is out of date, so nothing is sent.
+// Returns what became of the letter, or none if it couldn't be posted. `seen` is the save that the
+// preview was drawn from. If another tab has moved the game on since, nothing is sent.
 pub fn Progress.post_as_seen(
   edit self,
   seen: Progress,
@@ -52,9 +52,54 @@ pub fn Progress.post_as_seen(
   word: Word,
   plot: Plot,
 ) -> Delivery? {
-  claim if old self != seen { result is none and identical(self, old self) }
+  spec before = seen.game(level)
+  spec shown = before.preview(word, plot)
+  claim (result is not none)
+    == (old self == seen
+      and level.stock.has(word)
+      and not level.is_finished(before.land)
+      and shown is :accepted(_))
 
-  if self == seen { @post(level, word, plot) } else { none }
+  claim result is not none or identical(self, old self)
+
+  // The page acts out the delivery that it previewed, and then replays the save into a village that
+  // has the previewed word.
+  claim if result is some(delivery) {
+    shown == :accepted(delivery)
+      and delivery.goal() == plot
+      and is_delivered(before, delivery, @game(level))
+  }
+
+  claim if result is not none { is_added(seen.journal(level), word, plot, @journal(level)) }
+  claim keeps_other_levels(old self, level, self)
+
+  // The album gains the word that was built, and no other.
+  claim every other: Word {
+    @knows(other) == (old @knows(other) or result?.arrives() == other)
+  }
+
+  if self != seen { return none }
+  var game = @game(level)
+  if not level.can_order(game.land, word) { return none }
+  :accepted(delivery) = game.preview(word, plot) else return none
+  _ = game.post(word, plot)
+
+  @journals.get_or_insert(level.id, Journal {}).add(word, plot)
+  proof journal.replays_as_previewed(seen.journal(level), word, plot, @journal(level), level)
+  if not @knows(delivery.arrives()) { @accidents.push(delivery.arrives()) }
+  if level.is_finished(game.land) {
+    @fewest_letters[level.id] = min(@best(level) else game.letters_sent, game.letters_sent)
+  }
+
+  delivery
+}
+
+spec fn keeps_other_levels(before: Progress, level: Level, after: Progress) -> Bool {
+  after.level_id == before.level_id and every id: Text {
+    id == level.id
+      or (after.journals.get(id) == before.journals.get(id)
+        and after.fewest_letters.get(id) == before.fewest_letters.get(id))
+  }
 }
 
 // Returns the letter that was taken back. Like a preview, it has to be the one that the player saw.
@@ -66,22 +111,6 @@ pub fn Progress.undo_as_seen(edit self, seen: Progress, level: Level) -> Letter?
   letter = copy (try seen.journal(level).letters.last())
   @change_journal(level, :undo)
   letter
-}
-
-// Returns what became of the letter, or none if it couldn't be posted.
-fn Progress.post(edit self, level: Level, word: Word, plot: Plot) -> Delivery? {
-  var game = @game(level)
-  if not level.can_order(game.land, word) { return none }
-  :accepted(delivery) = game.preview(word, plot) else return none
-  _ = game.post(word, plot)
-
-  @journals.get_or_insert(level.id, Journal {}).add(word, plot)
-  if not @knows(delivery.arrives()) { @accidents.push(delivery.arrives()) }
-  if level.is_finished(game.land) {
-    @fewest_letters[level.id] = min(@best(level) else game.letters_sent, game.letters_sent)
-  }
-
-  delivery
 }
 
 pub fn Progress.change_journal(edit self, level: Level, change: Change) {

@@ -3,6 +3,12 @@ import ./grid { plot_at }
 import ./levels
 import ./solutions
 
+// Posts from a tab that's up to date.
+fn Progress.post(edit self, level: Level, word: Word, plot: Plot) -> Delivery? {
+  seen = copy self
+  @post_as_seen(seen, level, word, plot)
+}
+
 fn solve(edit progress: Progress, level: Level) {
   for move in solutions.moves(level.id) {
     for _ in 0..move.waits { progress.change_journal(level, :wait) }
