@@ -1,5 +1,5 @@
 import test_tabs { css, open_tab, wait }
-import ./page_steps { built, click_times, plot, post, promised }
+import ./page_steps { built, click_times, plot, post, promised, send }
 
 with test_tabs
 
@@ -43,6 +43,39 @@ test "Undo pulls the tile down, and puts the letter back on the desk" {
   click_times(tab, "Wait", 3)
   tab.click("Undo")
   expect built(tab, "F3") is none and promised(tab) == ["RIDGE"] and tab.is_disabled("Undo")
+}
+
+test "Undo brings back the lane that was built over, and the weather of that moment" {
+  set_time_limit(120s)
+  tab = open_tab("/")
+  tab.click("Mute")
+  click_times(tab, "Wait", 2)
+  send(tab, "house", "D3")
+  click_times(tab, "Wait", 2)
+  tab.reload()
+  expect built(tab, "D3") == "house" and tab.is_visible("1 letter sent · gold seal for 2")
+  tab.click("Undo")
+  expect built(tab, "D3") == "lane" and tab.is_visible("0 letters sent · gold seal for 2")
+  tab.click("bridge")
+  tab.click(plot("F3"))
+  expect promised(tab) == ["BRIDGE"]
+  tab.click("Take back a wait")
+  expect promised(tab) == ["RIDGE"]
+}
+
+test "the showers never move by the clock" {
+  tab = open_tab("/")
+  tab.click("Mute")
+  tab.click("Wait")
+
+  // One more step of the weather would let the letter through dry.
+  for pause in [1s, 5s, 1m, 1h] {
+    wait(pause)
+    expect promised(tab) == ["RIDGE"]
+  }
+
+  post(tab)
+  expect built(tab, "F3") == "ridge"
 }
 
 test "a letter that can't be delivered can't be posted, and the envelope says why" {

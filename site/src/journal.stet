@@ -13,7 +13,9 @@ pub data Letter { word: Word, plot: Plot, waits: u32 }
 pub data Journal { letters: List<Letter> = [], waits: u32 = 0 }
 
 pub fn Journal.replay(self, level: Level) -> Game {
-  claim after_letters(level, @letters) is some(game) and result == waited(game, @waits)
+  claim after_letters(level, @letters) is some(game)
+    and result == waited(game, @waits)
+    and result == Game { ..game, time: game.time + @waits }
 
   // Whatever has been saved, the post office, the old scenery and the rivers are where they were.
   claim result.showers == level.showers and keeps_landscape(level.land, result.land)
@@ -107,12 +109,38 @@ pub proof fn replays_as_previewed(
 pub type Change = wait | unwait | undo | start_over
 
 pub fn Journal.apply(edit self, change: Change) {
+  claim never panics
+  claim is_changed(old self, change, self)
+
   match change {
     // The weather repeats after a lap of the map, so a full count can drop one to make room.
     :wait => if @waits < u32.max_value() { @waits += 1 } else { @waits -= columns - 1 }
     :unwait => if @waits > 0 { @waits -= 1 }
     :undo => @undo()
     :start_over => self = Journal {}
+  }
+}
+
+pub spec fn is_changed(before: Journal, change: Change, after: Journal) -> Bool {
+  match change {
+    :wait => after.letters == before.letters
+      and after.waits > 0
+      and after.waits % columns == (before.waits + 1) % columns
+    :unwait => after.letters == before.letters and after.waits == max(before.waits - 1, 0)
+    :undo => if before.letters.last() is some(last) {
+      after.letters + [last] == before.letters and after.waits == last.waits
+    } else {
+      after == before
+    }
+    :start_over => after.letters.is_empty() and after.waits == 0
+  }
+}
+
+// Waiting is free. It builds nothing and costs no letter, and only the weather's clock differs.
+pub proof fn waits_only_move_the_weather(before: Journal, after: Journal, level: Level) {
+  require after.letters == before.letters
+  claim if before.replay(level) returns game and after.replay(level) returns next {
+    next == Game { ..game, time: next.time } and next.time - game.time == after.waits - before.waits
   }
 }
 

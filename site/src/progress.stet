@@ -3,7 +3,7 @@ import json { Json }
 import ./delivery { Delivery }
 import ./game { Game, is_delivered }
 import ./grid { Plot }
-import ./journal { Change, Journal, Letter, is_added }
+import ./journal { Change, Journal, Letter, is_added, is_changed }
 import ./level { Level }
 import ./words { Word }
 
@@ -106,6 +106,7 @@ spec fn keeps_other_levels(before: Progress, level: Level, after: Progress) -> B
 pub fn Progress.undo_as_seen(edit self, seen: Progress, level: Level) -> Letter? {
   claim result == if old self == seen { seen.journal(level).letters.last() } else { none }
   claim result is not none or identical(self, old self)
+  claim result is none or changes_only_journal(old self, level, :undo, self)
 
   if self != seen { return none }
   letter = copy (try seen.journal(level).letters.last())
@@ -114,5 +115,58 @@ pub fn Progress.undo_as_seen(edit self, seen: Progress, level: Level) -> Letter?
 }
 
 pub fn Progress.change_journal(edit self, level: Level, change: Change) {
+  claim changes_only_journal(old self, level, change, self)
+
   @journals.get_or_insert(level.id, Journal {}).apply(change)
+}
+
+// Wait, Undo and Start over leave the album, the seals and the other levels as they are.
+spec fn changes_only_journal(
+  before: Progress,
+  level: Level,
+  change: Change,
+  after: Progress,
+) -> Bool {
+  is_changed(before.journal(level), change, after.journal(level))
+    and keeps_other_levels(before, level, after)
+    and after.accidents == before.accidents
+    and identical(after.fewest_letters, before.fewest_letters)
+}
+
+// Undo brings back the village, the weather and the count of letters from just before the letter
+// was posted, however the player has waited since. `pauses` has true for Wait, and false to take
+// one back.
+pub proof fn undo_restores_the_village(
+  before: Progress,
+  level: Level,
+  word: Word,
+  plot: Plot,
+  pauses: [Bool],
+) {
+  claim if posted_and_undone(before, level, word, plot, pauses) returns some(after) {
+    after.game(level) == before.game(level)
+  }
+}
+
+fn posted_and_undone(
+  before: Progress,
+  level: Level,
+  word: Word,
+  plot: Plot,
+  pauses: [Bool],
+) -> Progress? {
+  claim if result is some(after) { after.journal(level) == before.journal(level) }
+
+  var progress = copy before
+  _ = try progress.post_as_seen(before, level, word, plot)
+  spec letters = progress.journal(level).letters
+  for is_wait in pauses {
+    invariant progress.journal(level).letters == letters
+
+    progress.change_journal(level, if is_wait { :wait } else { :unwait })
+  }
+
+  seen = copy progress
+  _ = progress.undo_as_seen(seen, level)
+  progress
 }

@@ -28,6 +28,10 @@ pub proof fn drifts_one_plot(shower: Shower, plot: Plot, time: Size) {
   claim shower.covers(downwind(plot, shower.wind), time + 1) == shower.covers(plot, time)
 }
 
+pub proof fn repeats_after_a_lap(shower: Shower, plot: Plot, time: Size) {
+  claim shower.covers(plot, time + columns) == shower.covers(plot, time)
+}
+
 spec fn downwind(plot: Plot, wind: Wind) -> Plot {
   match wind {
     :west => if plot % columns == columns - 1 { plot + 1 - columns } else { plot + 1 }
