@@ -85,7 +85,7 @@ pub fn Game.post(edit self, word: Word, plot: Plot) -> Bool {
 
 // The carrier walks to the plot with a letter, but nothing is built.
 pub fn Game.walk_in_vain(edit self, plot: Plot) {
-  claim @land == old @land and @showers == old @showers
+  claim @land == old @land and @showers == old @showers and @letters_sent >= old @letters_sent
 
   routes = route.shortest_routes(@land)
   plots = routes[plot] else return

@@ -3,7 +3,7 @@
 import ./game { Game, is_delivered }
 import ./grid { Plot, columns }
 import ./land { Land }
-import ./level { Level }
+import ./level { Level, one_wish_at_a_time }
 import ./words { Word }
 
 // `waits` is how long the player waited before posting it.
@@ -20,10 +20,14 @@ pub fn Journal.replay(self, level: Level) -> Game {
   // Whatever has been saved, the post office, the old scenery and the rivers are where they were.
   claim result.showers == level.showers and keeps_landscape(level.land, result.land)
 
+  // Nothing is built without a letter being counted.
+  claim level.wishes_met(result.land) <= result.letters_sent
+
   var game = level.start()
   for at, letter in @letters {
     invariant after_letters(level, @letters[..at]) == game
     invariant game.showers == level.showers and keeps_landscape(level.land, game.land)
+    invariant level.wishes_met(game.land) <= game.letters_sent
 
     game = resent(level, waited(game, letter.waits), letter.word, letter.plot)
   }
@@ -58,6 +62,8 @@ fn waited(take game: Game, steps: u32) -> Game {
 fn resent(level: Level, take game: Game, word: Word, plot: Plot) -> Game {
   spec is_ordered = level.can_order(old game.land, word)
   claim is_ordered or result == old game
+  claim level.wishes_met(result.land) - level.wishes_met(old game.land)
+    <= result.letters_sent - old game.letters_sent
   claim if is_ordered and (old game).preview(word, plot) is :accepted(delivery) {
     is_delivered(old game, delivery, result)
   }
@@ -69,6 +75,7 @@ fn resent(level: Level, take game: Game, word: Word, plot: Plot) -> Game {
     game.walk_in_vain(plot)
   } else {
     _ = game.post(word, plot)
+    proof one_wish_at_a_time(level, old game.land, plot, game.land)
   }
 
   game

@@ -18,7 +18,12 @@ pub data Level {
   stock: List<Word>,
   wishes: List<Wish>,
   par: Int,
-} where land.is_scenery_listed()
+} where land.is_scenery_listed() and are_all_to_do(wishes, land)
+
+// Each wish has a plot of its own, where it isn't met to begin with.
+fn are_all_to_do(wishes: [Wish], land: Land) -> Bool {
+  wishes.all(wish => not wish.is_met(land) and wishes.count(other => other.plot == wish.plot) == 1)
+}
 
 pub fn Level.start(self) -> Game { Game { land: @land, showers: @showers } }
 
@@ -32,7 +37,27 @@ pub fn Level.wish_at(self, plot: Plot) -> Word? {
 pub fn Level.is_free_play(self) -> Bool { @wishes.is_empty() }
 
 pub fn Level.is_finished(self, land: Land) -> Bool {
+  claim result
+    == (@wishes.size > 0 and every wish in @wishes { land.cells[wish.plot].tile == wish.word })
+
   not @is_free_play() and @wishes.all(wish => wish.is_met(land))
+}
+
+pub spec fn Level.wishes_met(self, land: Land) -> Int { @wishes.count(wish => wish.is_met(land)) }
+
+// Building on one plot meets at most one more wish.
+pub proof fn one_wish_at_a_time(level: Level, before: Land, plot: Plot, after: Land) {
+  require every other: Plot { other == plot or after.cells[other] == before.cells[other] }
+  claim level.wishes_met(after) <= level.wishes_met(before) + 1
+
+  met_on_one_plot(level.wishes, before, plot, after)
+  prove level.wishes.count(wish => wish.plot == plot) <= 1
+}
+
+proof fn met_on_one_plot(wishes: [Wish], before: Land, plot: Plot, after: Land) {
+  require every other: Plot { other == plot or after.cells[other] == before.cells[other] }
+  claim wishes.count(wish => wish.is_met(after))
+    <= wishes.count(wish => wish.is_met(before)) + wishes.count(wish => wish.plot == plot)
 }
 
 // Only a word that's in stock can be ordered, and only until the level is finished.

@@ -40,6 +40,9 @@ pub fn Progress.knows(self, word: Word) -> Bool { word.is_stocked or @accidents.
 
 // This goes by the vocabulary, since an edited save may repeat a word, or list one that's stocked.
 pub fn Progress.accidents_found(self) -> Int {
+  claim result == Word.all.count(word => not word.is_stocked and @accidents.has(word))
+  claim result <= Word.all.count(word => not word.is_stocked)
+
   Word.all.count(word => not word.is_stocked and @knows(word))
 }
 
@@ -77,6 +80,16 @@ pub fn Progress.post_as_seen(
   claim every other: Word {
     @knows(other) == (old @knows(other) or result?.arrives() == other)
   }
+
+  // The letter that finishes a village earns its seal, unless the player has a gold one already.
+  claim @seal(level)
+    == if result is none or not level.is_finished(@game(level).land) {
+      old @seal(level)
+    } else if @game(level).letters_sent <= level.par or old @seal(level) == :gold {
+      some(Seal.gold)
+    } else {
+      some(Seal.red)
+    }
 
   if self != seen { return none }
   var game = @game(level)
