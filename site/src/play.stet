@@ -15,7 +15,7 @@ import ./words { Word }
 const step_time = 320ms
 const pause_time = 700ms
 
-live store = storage.slot("rain-on-the-plans", Progress {})
+live store = storage.slot("rain-on-the-plans", Progress())
 
 pub var trip: Trip? = none
 

@@ -7,14 +7,17 @@ import ./journal { Change, Journal, Letter, is_added, is_changed }
 import ./level { Level }
 import ./words { Word }
 
-pub data Progress {
-  level_id: Text = "first_post",
+// The fields that the claims are about are private, so the page can't go round the functions here.
+pub type Progress {
+  pub level_id: Text = "first_post",
   journals: Map<Text, Journal> = Map(),
   fewest_letters: Map<Text, Int> = Map(),
   accidents: List<Word> = [],
 }
 
-Progress is Json
+pub Progress is Json
+
+pub fn Progress.new() -> Progress { Progress {} }
 
 pub type Seal = red | gold
 
