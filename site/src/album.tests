@@ -45,3 +45,25 @@ test "the album has a picture of every word" {
   // LANE is there twice, by itself and as what becomes of PLANE.
   expect tab.count(css(".entry .picture")) == Word.all.size + 1
 }
+
+test "no word's picture is blank, or another word's" {
+  set_time_limit(120s)
+  tab = open_tab("/")
+  tab.click("Album")
+  var seen = Map<Text, Word>()
+  for word in Word.all {
+    // LANE's second picture is in another row.
+    row = if word == :lane { "li:first-child" } else { "li" }
+    drawing = "{row} .entry [data-drawing={word.name}]"
+    shapes = ["path", "rect", "circle", "ellipse:not(.shadow)"]
+    counts = shapes.map(shape => tab.count(css("{drawing} {shape}")))
+    expect counts.sum() > 0
+
+    // The counts of its shapes, and its first outline, are enough to tell a drawing from the rest.
+    var features = counts.map(count => "{count}").join(" ")
+    first = css("{drawing} > path:first-of-type")
+    if tab.count(first) == 1 { features.add(tab.attribute(first, "d") else "") }
+    expect seen.get(features) is none
+    seen[features] = word
+  }
+}

@@ -1,6 +1,7 @@
 // Tests of what the map draws, and of the page as a whole.
-import test_tabs { BrowserTab, css, open_tab, wait }
-import ./page_steps { built, click_times, open_village, plot, promised, send }
+import test_tabs { BoundingBox, BrowserTab, css, open_tab, wait }
+import ./grid { address }
+import ./page_steps { built, click_times, open_village, plot, post, promised, send }
 
 with test_tabs
 
@@ -31,6 +32,47 @@ test "showers are drawn where they are, drifting the way that their arrows point
   expect tab.is_visible("Skip") and cloud_columns(tab, "west") == [-2, 7, 16]
   tab.click("Skip")
   expect cloud_columns(tab, "west") == [-2, 7, 16] and cloud_columns(tab, "east") == [-2, 7, 16]
+}
+
+// The plots whose buttons have their middles under the target, as in "A4 B4".
+fn plots_under(tab: BrowserTab, target: Str) -> Text {
+  boxes = tab.bounding_boxes(css(target))
+  var found = List<Text>()
+  for index, button in tab.bounding_boxes(css(".plots button")) {
+    (x, y) = (button.x + button.width / 2.0, button.y + button.height / 2.0)
+    middle = BoundingBox { x, y, width: 1.0, height: 1.0 }
+    if boxes.any(box => box.overlaps(middle)) { found.push(address(index)) }
+  }
+
+  found.join(" ")
+}
+
+test "the rain, the preview, the plans and the tiles are drawn on their own plots" {
+  set_time_limit(120s)
+  tab = open_tab("/")
+  tab.click("Mute")
+  expect plots_under(tab, ".shade") == "H2 I2 A4 B4 I4"
+  expect plots_under(tab, ".forecast .paper") == "F3" and plots_under(tab, ".drop") == "C4"
+  expect plots_under(tab, ".plan .sheet") == "H2"
+  post(tab)
+  expect plots_under(tab, ".tile[data-word=ridge] .sprouts") == "F3"
+  open_village(tab, "5. A wet wedding")
+  expect plots_under(tab, ".from-west .shade") == "E3 F3"
+  expect plots_under(tab, ".from-east .shade") == "B4 C4"
+}
+
+// A tile's attributes could name one word while its picture shows another, so this goes by the
+// outline of the ridge's peaks.
+test "the picture that's previewed is the one that's built, and is on the village's postcard" {
+  peaks = "path[d^='M-48 28 l22 -48']"
+  tab = open_tab("/")
+  tab.click("Mute")
+  expect tab.count(css(".forecast {peaks}")) == 1 and tab.count(css(".envelope {peaks}")) == 1
+  expect tab.count(css(".tile {peaks}")) == 0
+  post(tab)
+  expect tab.count(css(".tile[data-plot=F3] {peaks}")) == 1
+  tab.click("Villages")
+  expect tab.count(css(".postcard[aria-current=true] .tile[data-plot=F3] {peaks}")) == 1
 }
 
 test "an arcade keeps the mail dry under endless rain" {
