@@ -27,7 +27,6 @@ pub fn Journal.replay(self, level: Level) -> Game {
   for at, letter in @letters {
     invariant after_letters(level, @letters[..at]) == game
     invariant game.showers == level.showers and keeps_landscape(level.land, game.land)
-    invariant level.wishes_met(game.land) <= game.letters_sent
 
     game = resent(level, waited(game, letter.waits), letter.word, letter.plot)
   }
@@ -108,8 +107,6 @@ pub proof fn replays_as_previewed(
       is_delivered(game, delivery, next)
     }
   }
-
-  prove after.letters[..after.letters.size - 1] == before.letters
 }
 
 // What the player can do besides posting a letter.

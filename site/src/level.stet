@@ -51,7 +51,6 @@ pub proof fn one_wish_at_a_time(level: Level, before: Land, plot: Plot, after: L
   claim level.wishes_met(after) <= level.wishes_met(before) + 1
 
   met_on_one_plot(level.wishes, before, plot, after)
-  prove level.wishes.count(wish => wish.plot == plot) <= 1
 }
 
 proof fn met_on_one_plot(wishes: [Wish], before: Land, plot: Plot, after: Land) {

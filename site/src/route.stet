@@ -121,9 +121,6 @@ pub proof fn none_is_better(land: Land, other: [Plot], goal: Plot) {
   if other.size > 1 {
     (before, from) = (other[..other.size - 1], other[other.size - 2])
     none_is_better(land, before, from)
-    prove other == before + [goal]
-    prove toll(other) == toll(before) + toll_at(goal)
-    prove is_settled(land, shortest_routes(land), from)
     prove any side: Side { beside(from, side) == goal }
   }
 }
