@@ -85,7 +85,12 @@ pub fn Game.post(edit self, word: Word, plot: Plot) -> Bool {
 
 // The carrier walks to the plot with a letter, but nothing is built.
 pub fn Game.walk_in_vain(edit self, plot: Plot) {
-  claim @land == old @land and @showers == old @showers and @letters_sent >= old @letters_sent
+  claim @land == old @land and @showers == old @showers
+  claim if route.shortest_routes(@land)[plot] is some(plots) {
+    @time == old @time + plots.size - 1 and @letters_sent == old @letters_sent + 1
+  } else {
+    self == old self
+  }
 
   routes = route.shortest_routes(@land)
   plots = routes[plot] else return

@@ -20,7 +20,7 @@ pub fn Journal.replay(self, level: Level) -> Game {
   // Whatever has been saved, the post office, the old scenery and the rivers are where they were.
   claim result.showers == level.showers and keeps_landscape(level.land, result.land)
 
-  // Nothing is built without a letter being counted.
+  // Each wish that's met has cost a letter.
   claim level.wishes_met(result.land) <= result.letters_sent
 
   var game = level.start()

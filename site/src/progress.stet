@@ -27,7 +27,12 @@ pub fn seal_for(level: Level, letters: Int) -> Seal {
 
 pub fn Progress.journal(self, level: Level) -> Journal { @journals.get(level.id) else Journal {} }
 
-pub fn Progress.game(self, level: Level) -> Game { @journal(level).replay(level) }
+pub fn Progress.game(self, level: Level) -> Game {
+  // The page replays the journal itself, so this ties the claims below to what it draws.
+  claim result == @journal(level).replay(level)
+
+  @journal(level).replay(level)
+}
 
 // The fewest letters that the level has been finished with. A save may have been edited, so a
 // result that nobody could get is ignored. Each wish takes a letter, and free play has no finish.
