@@ -36,38 +36,71 @@ These were decided here, where it's silent:
   by the clock, so a preview can't go stale.
 - Each step in the rain is one soaking, and so is the last step, on to the plot itself.
 - If several letters could go, a blue shower takes the first and a purple one the last.
-- You can build over a lane or your own work, but not over the post office or the old scenery.
+- You can build over a lane, an arcade or your own work, but not over the post office or the old
+  scenery, which includes the boats.
 - On a river you can only order what belongs in water, but whatever arrives there is built.
 - Waiting and Undo are free. Undo leaves the album and the seals as they are.
+- In a tab that has missed another tab's move, Post it and Undo do nothing but catch up.
+- A save that can't be read starts a new game. In one that's been edited, a letter that couldn't
+  have been posted builds nothing, the album counts each accident once, and a result with fewer
+  letters than the village has blueprints earns no seal. The rest of it is believed.
+- The first release let a letter replace an old boat. In a save, that letter now builds nothing, but
+  takes as long as it did. So later letters arrive as they did, unless they crossed what it built.
 
 ## What's proved
 
-Each of these holds for any map, weather and word, provided that the call returns.
+Each of these holds for any map, weather, word and save, provided that the call returns.
 
 - **Soaking** (words.stet). A soaking leaves a word of the vocabulary that's spelled the same but
   for one letter. It takes the letter nearest the wind of those that can go, and takes none only
   if none can.
-- **The route** (route.stet). It leaves the post office, goes one plot at a time, and is on
-  walkable plots until its last step. If any such route exists then one is found, and none is
-  shorter.
+- **The route** (route.stet). It leaves the post office, goes one plot at a time, and is on lanes,
+  arcades, arches and bridges until its last step. If any such route exists then one is found, and
+  none is shorter. Of those that are as short, none has a lower toll, where each plot costs twice
+  the one before it in reading order.
+- **The weather** (weather.stet). A shower starts on its own plots, moves one plot downwind at each
+  step, and wraps round. It rains just where there's a shower.
 - **The walk** (delivery.stet). The word is soaked once on each uncovered plot where it's raining
-  as the carrier gets there, and nothing else changes it. A route that's covered all the way
-  delivers the word as it was written.
-- **The preview** (game.stet). It's that walk, along that route. A letter is refused only if there's
-  no route, or the ground doesn't take the word. Posting builds the previewed word on the chosen
-  plot and changes no other plot, and a refused letter changes nothing.
-- **Undo** (journal.stet). Undoing a letter restores the record of moves from before it.
+  as the carrier gets there, and nothing else changes it. Only arcades, arches and the post office
+  are covered, and a route that's covered all the way delivers the word as it was written.
+- **The preview** (game.stet). It's that walk, along that route. It refuses a letter just if there's
+  no route, the plot is listed, or it's a river and the word doesn't suit water. The reason that it
+  gives is true.
+- **Posting** (progress.stet). A letter is sent just if the preview accepts it, the word is in
+  stock, the village isn't finished, and the save is the one that was previewed. Otherwise nothing
+  changes. The new save replays into the same village but for the previewed word on the chosen plot,
+  one more letter, and the time that the walk took. No other village changes.
+- **The old scenery** (journal.stet). No save can replace or remove it, or move the post office or a
+  river. Scenery is every tile on a level's map but lanes, arcades and bridges.
+- **Undo** (progress.stet). Undoing the letter that was just posted brings back the village, the
+  weather and the count of letters from before it, however long the player has waited since. Any
+  Undo takes back just the last letter, and only if the save is the one that was shown.
+- **Waiting** (journal.stet). It moves the weather on by a step, builds nothing and costs no letter.
+  The count of waits can't overflow.
+- **The album and the seals** (progress.stet). The album gains the word that was built and no other,
+  and counts each accident once. Finishing earns gold within par, and otherwise red, unless the
+  village has gold already. Wait, Undo and Start over change neither.
+
+Two things that those proofs rely on are checked as the page is built: that each level lists all of
+its scenery, and that each blueprint has its own plot and starts unbuilt.
 
 ## What's only tested
 
-- What those proofs take as given: where a shower is at each moment, which plots are adjacent, which
-  tiles are walkable or covered, which words suit water, and that a shortened word is found in the
-  vocabulary whenever it's there.
-- That the page shows all this. Page tests read back the envelope, the route, the drops, the
-  showers, the carrier's walk and the tiles, and play all ten villages to a gold seal.
-- That replaying a saved game gives the same village, and what happens on a reload, with two tabs,
-  with full storage and with a damaged save.
-- That every word can be had in the open country, and how tiles join their neighbours.
+The proofs stop at `Progress` and the village that it replays. They don't cover play.stet, the views
+or the browser's storage, and don't show that the search for a route ends, or never panics.
+
+- That the page passes the proved functions the save, the word and the plot that it showed, and
+  draws what they return. Page tests read back the envelope, the route, the drops, the showers, the
+  carrier's walk, the tiles and where they're drawn, and play all ten villages to a gold seal.
+- Which letters the envelope and the drops show as washed off, and that no shower moves by the clock.
+- What happens on a reload, with two tabs that miss each other's moves, with full storage and with a
+  damaged or edited save. Two tabs that save within milliseconds can still lose a move.
+- That the lowest toll is the rule for ties as it's worded above, and is the route that the first
+  release took. Both are compared with slower searches, on random maps.
+- That the first release's saves give the same villages. saves.tests records two of them, every
+  soaking, and a checksum of each level.
+- That every word has a picture of its own and can be had in the open country, and how tiles join
+  their neighbours.
 
 No test says that a gold seal's number of letters is the fewest possible, only that it's enough.
 The drawings were checked by eye, and nobody has listened to the sounds.
@@ -86,7 +119,8 @@ All of it is in site/src.
 | art/ | The drawings, whose paints are in site/paints.css |
 
 To add a word, give it a row in words.stet, and the compiler will ask for its drawing. A save holds
-moves and not villages, so a new word or a changed map can alter a saved village.
+moves and not villages, so a new word or a changed map can alter a saved village. saves.tests fails
+if it changes a soaking or a level.
 
 The page uses Stet's look, icons, dialogs, toasts and shortcuts. It leaves out extra/undo, whose
 history isn't saved, since here Undo outlasts a reload; extra/zoomable, since the whole map fits a
