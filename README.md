@@ -92,7 +92,7 @@ or the browser's storage, and don't show that the search for a route ends, or ne
 - That the page passes the proved functions the save, the word and the plot that it showed, and
   draws what they return. Page tests read back the envelope, the route, the drops, the showers, the
   carrier's walk, the tiles and where they're drawn, and play all ten villages to a gold seal.
-- Which letters the envelope and the drops show as washed off, and that no shower moves by the clock.
+- Which letters are shown as washed off, and that no shower moves by the clock.
 - What happens on a reload, with two tabs that miss each other's moves, with full storage and with a
   damaged or edited save. Two tabs that save within milliseconds can still lose a move.
 - That the lowest toll is the rule for ties as it's worded above, and is the route that the first
