@@ -1,4 +1,4 @@
-import test_tabs { BrowserTab, css, open_tab, wait }
+import test_tabs { BrowserTab, becomes_true, css, open_tab, wait }
 import ./app
 import ./levels
 import ./page_steps { built, click_times, open_village, plot, post, promised, send }
@@ -94,4 +94,22 @@ test "the open country is only cleared after a question" {
   tab.click("Start over")
   tab.click("Clear it")
   expect built(tab, "B5") is none
+}
+
+test "on a phone, a press that's too late for Skip doesn't clear the finished village" {
+  set_time_limit(120s)
+  tab = open_tab("/")
+  tab.resize(430, 740)
+  tab.click("Mute")
+  click_times(tab, "Wait", 2)
+  send(tab, "bridge", "F3")
+  click_times(tab, "Wait", 3)
+  tab.click("house")
+  tab.click(plot("H2"))
+  tab.click("Post it")
+  tab.hover("Skip")
+  expect becomes_true(10s, () => tab.is_visible("All as planned!"))
+  tab.pointer_down()
+  tab.pointer_up()
+  expect built(tab, "F3") == "bridge" and built(tab, "H2") == "house"
 }
