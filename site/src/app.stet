@@ -15,6 +15,9 @@ import ./map/board { Board }
 import ./play
 import ./sound
 
+// Clearing a village can't be undone, so no single press does it.
+claim before play.start_over() { dialog.confirm returned true }
+
 type Folder = villages | album | help
 
 var open_folder: Folder? = none
