@@ -40,6 +40,7 @@ These were decided here, where it's silent:
   scenery, which includes the boats.
 - On a river you can only order what belongs in water, but whatever arrives there is built.
 - Waiting and Undo are free. Undo leaves the album and the seals as they are.
+- Start over and Play it again can't be undone, so they ask first.
 - In a tab that has missed another tab's move, Post it and Undo do nothing but catch up.
 - A save that can't be read starts a new game. In one that's been edited, a letter that couldn't
   have been posted builds nothing, the album counts each accident once, and a result with fewer

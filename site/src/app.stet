@@ -7,6 +7,7 @@ import ./desk/commission { Commission, Thanks }
 import ./desk/envelope { Controls, Envelope }
 import ./desk/stamps { Stamps }
 import ./dialogs/album { Album }
+import ./dialogs/clearing { ask_to_start_over }
 import ./dialogs/frame { Frame }
 import ./dialogs/help { Help }
 import ./dialogs/villages { Villages }
@@ -59,7 +60,7 @@ view Tools() {
     <Tool label="Undo" disabled={not @has_letters} on.click={play.undo()}>
       <Icon name={icons.undo_2}/>
     </Tool>
-    <Tool label="Start over" disabled={not @has_letters} on.click={await confirm_start_over()}>
+    <Tool label="Start over" disabled={not @has_letters} on.click={await ask_to_start_over()}>
       <Icon name={icons.rotate_ccw}/>
     </Tool>
     <Tool label="Villages" on.click={@open_folder = :villages}><Icon name={icons.map}/></Tool>
@@ -76,22 +77,6 @@ view Tools() {
 // On a narrow screen, only the icon shows.
 view Tool(label: Str, children: view(), ...button) {
   <button class="ghost" aria-label={label} ...>children()<span class="label">{label}</span></button>
-}
-
-// A commission is a few letters' work, but the open country may be hours of it.
-fn confirm_start_over() {
-  level_id = copy play.level.id
-  if play.level.is_free_play() {
-    is_sure = await dialog.confirm(
-      "Clear the open country?",
-      detail: "All that you've built here will go. Your album will stay.",
-      accept: "Clear it",
-      is_destructive: true,
-    )
-    if not is_sure or play.level.id != level_id { return }
-  }
-
-  play.start_over()
 }
 
 view OpenFolder(folder: Folder) {

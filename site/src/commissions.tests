@@ -55,6 +55,7 @@ test "an extra letter earns the red seal, and playing again can improve on it" {
   solve(tab, "first_post")
   expect tab.is_visible("Built with 3 letters. It can be done with 2, for the gold seal.")
   tab.click("Play it again")
+  tab.click("Clear it")
   expect built(tab, "F3") is none and tab.is_visible("0 letters sent · gold seal for 2")
   tab.click("Villages")
   expect tab.count(css("[aria-label='red seal']")) == 1
@@ -94,6 +95,20 @@ test "the open country is only cleared after a question" {
   tab.click("Start over")
   tab.click("Clear it")
   expect built(tab, "B5") is none
+}
+
+test "a commission is only cleared after a question, whichever button asks" {
+  set_time_limit(120s)
+  button = each("Start over", "Play it again")
+  tab = open_tab("/")
+  tab.click("Mute")
+  solve(tab, "first_post")
+  tab.click(button)
+  tab.click("Cancel")
+  expect built(tab, "F3") == "bridge" and tab.is_visible("All as planned!")
+  tab.click(button)
+  tab.click("Clear it")
+  expect built(tab, "F3") is none and tab.is_visible("0 letters sent · gold seal for 2")
 }
 
 test "on a phone, a press that's too late for Skip doesn't clear the finished village" {

@@ -1,5 +1,6 @@
 // What the village has asked for, how it's going, and its thanks at the end.
 import icons { Icon }
+import ../dialogs/clearing { ask_to_start_over }
 import ../grid { address }
 import ../level { Wish }
 import ../levels
@@ -67,7 +68,7 @@ pub view Thanks() {
       }
     </p>
     <div class="row">
-      <button on.click={play.start_over()}>"Play it again"</button>
+      <button on.click={await ask_to_start_over()}>"Play it again"</button>
       if levels.after(play.level.id) is some(next) {
         <button class="primary" autofocus on.click={play.open(next.id)}>
           if next.is_free_play() { "On to the open country" } else { "Next village" }
