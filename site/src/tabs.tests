@@ -15,6 +15,11 @@ fn miss_moves(tab: BrowserTab, other: BrowserTab) {
   tab.store(:local, save_key, other.stored(:local, save_key), is_heard: false)
 }
 
+fn start_over(tab: BrowserTab) {
+  tab.click("Start over")
+  tab.click("Clear it")
+}
+
 test "a tab that missed a move sends nothing, and shows the new preview instead" {
   set_time_limit(120s)
   (tab, other) = (open_tab("/"), open_tab("/", browser: "other"))
@@ -46,6 +51,24 @@ test "a tab that missed a letter doesn't undo it unseen" {
   expect built(tab, "D4") == "house" and built(tab, "F3") == "ridge" and promised(tab) == []
   tab.click("Undo")
   expect built(tab, "D4") is none and built(tab, "F3") == "ridge" and promised(tab) == ["HOUSE"]
+}
+
+test "a tab that missed a letter doesn't clear it unseen" {
+  set_time_limit(120s)
+  (tab, other) = (open_tab("/"), open_tab("/", browser: "other"))
+  for player in [tab, other] {
+    player.click("Mute")
+    post(player)
+  }
+
+  send(other, "house", "D4")
+  miss_moves(tab, other)
+  expect built(tab, "D4") is none
+  start_over(tab)
+  expect tab.stored(:local, save_key) == other.stored(:local, save_key)
+  expect built(tab, "D4") == "house" and built(tab, "F3") == "ridge"
+  start_over(tab)
+  expect built(tab, "D4") is none and built(tab, "F3") is none
 }
 
 type Stamp = lane | stream | stable
