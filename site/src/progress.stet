@@ -138,6 +138,9 @@ pub fn Progress.undo_as_seen(edit self, seen: Progress, level: Level) -> Letter?
 pub fn Progress.change_journal(edit self, level: Level, change: Change) {
   claim changes_only_journal(old self, level, change, self)
 
+  // This isn't told what the player saw, so it mustn't take a letter away.
+  claim @journal(level).letters == old @journal(level).letters
+
   @journals.get_or_insert(level.id, Journal {}).apply(change)
 }
 
