@@ -41,7 +41,8 @@ These were decided here, where it's silent:
 - On a river you can only order what belongs in water, but whatever arrives there is built.
 - Waiting and Undo are free. Undo leaves the album and the seals as they are.
 - Start over and Play it again can't be undone, so they ask first.
-- In a tab that has missed another tab's move, Post it and Undo do nothing but catch up.
+- In a tab that has missed another tab's move, Post it, Undo and Start over do nothing but catch
+  up.
 - A save that can't be read starts a new game. In one that's been edited, a letter that couldn't
   have been posted builds nothing, the album counts each accident once, and a result with fewer
   letters than the village has blueprints earns no seal. The rest of it is believed.
@@ -76,6 +77,8 @@ Each of these holds for any map, weather, word and save, provided that the call 
 - **Undo** (progress.stet). Undoing the letter that was just posted brings back the village, the
   weather and the count of letters from before it, however long the player has waited since. Any
   Undo takes back just the last letter, and only if the save is the one that was shown.
+- **Start over** (progress.stet, app.stet). It clears just one village, only after the player has
+  said yes, and only if the save is the one that was shown.
 - **Waiting** (journal.stet). It moves the weather on by a step, builds nothing and costs no letter.
   The count of waits can't overflow.
 - **The album and the seals** (progress.stet). The album gains the word that was built and no other,
@@ -87,8 +90,9 @@ its scenery, and that each blueprint has its own plot and starts unbuilt.
 
 ## What's only tested
 
-The proofs stop at `Progress` and the village that it replays. They don't cover play.stet, the views
-or the browser's storage, and don't show that the search for a route ends, or never panics.
+The proofs stop at `Progress` and the village that it replays. Apart from the question before Start
+over, they don't cover play.stet, the views or the browser's storage. Nor do they show that the
+search for a route ends, or never panics.
 
 - That the page passes the proved functions the save, the word and the plot that it showed, and
   draws what they return. Page tests read back the envelope, the route, the drops, the showers, the

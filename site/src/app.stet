@@ -17,7 +17,7 @@ import ./play
 import ./sound
 
 // Clearing a village can't be undone, so no single press does it.
-claim before play.start_over() { dialog.confirm returned true }
+claim before play.start_over(_) { dialog.confirm returned true }
 
 type Folder = villages | album | help
 

@@ -109,8 +109,10 @@ pub proof fn replays_as_previewed(
   }
 }
 
+pub type Pause = wait | unwait
+
 // What the player can do besides posting a letter.
-pub type Change = wait | unwait | undo | start_over
+pub type Change = pause(Pause) | undo | start_over
 
 pub fn Journal.apply(edit self, change: Change) {
   claim never panics
@@ -118,8 +120,8 @@ pub fn Journal.apply(edit self, change: Change) {
 
   match change {
     // The weather repeats after a lap of the map, so a full count can drop one to make room.
-    :wait => if @waits < u32.max_value() { @waits += 1 } else { @waits -= columns - 1 }
-    :unwait => if @waits > 0 { @waits -= 1 }
+    :pause(:wait) => if @waits < u32.max_value() { @waits += 1 } else { @waits -= columns - 1 }
+    :pause(:unwait) => if @waits > 0 { @waits -= 1 }
     :undo => @undo()
     :start_over => self = Journal {}
   }
@@ -127,10 +129,10 @@ pub fn Journal.apply(edit self, change: Change) {
 
 pub spec fn is_changed(before: Journal, change: Change, after: Journal) -> Bool {
   match change {
-    :wait => after.letters == before.letters
+    :pause(:wait) => after.letters == before.letters
       and after.waits > 0
       and after.waits % columns == (before.waits + 1) % columns
-    :unwait => after.letters == before.letters and after.waits == max(before.waits - 1, 0)
+    :pause(:unwait) => after.letters == before.letters and after.waits == max(before.waits - 1, 0)
     :undo => if before.letters.last() is some(last) {
       after.letters + [last] == before.letters and after.waits == last.waits
     } else {

@@ -3,7 +3,7 @@ import storage
 import widgets/toasts
 import ./delivery { Delivery }
 import ./grid { Plot, plot_at }
-import ./journal { Change }
+import ./journal { Pause }
 import ./levels
 import ./progress { Progress }
 import ./sound
@@ -55,12 +55,20 @@ pub fn aim(plot: Plot) {
   if not @is_busy and not @is_finished { @address = plot }
 }
 
-pub fn wait() { change_journal(:wait) }
-pub fn unwait() { change_journal(:unwait) }
+pub fn wait() { pause(:wait) }
+pub fn unwait() { pause(:unwait) }
 
-pub fn start_over() {
-  change_journal(:start_over)
-  clear_desk()
+fn pause(kind: Pause) {
+  if @is_busy { return }
+  current = copy @level
+  @store.change(saved => saved.pause(current, kind))
+}
+
+// `seen` is the save that was showing when the player asked.
+pub fn start_over(seen: Progress) {
+  if @is_busy { return }
+  current = levels.named(seen.level_id)
+  if @store.change(saved => saved.start_over_as_seen(seen, current)) { clear_desk() }
 }
 
 pub fn open(level_id: Str) {
@@ -81,12 +89,6 @@ pub fn undo() {
   letter = @store.change(saved => saved.undo_as_seen(seen, current)) else return
   @chosen = letter.word
   @address = letter.plot
-}
-
-fn change_journal(change: Change) {
-  if @is_busy { return }
-  current = copy @level
-  @store.change(saved => saved.change_journal(current, change))
 }
 
 pub fn post() {

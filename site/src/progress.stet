@@ -3,7 +3,7 @@ import json { Json }
 import ./delivery { Delivery }
 import ./game { Game, is_delivered }
 import ./grid { Plot }
-import ./journal { Change, Journal, Letter, is_added, is_changed }
+import ./journal { Change, Journal, Letter, Pause, is_added, is_changed }
 import ./level { Level }
 import ./words { Word }
 
@@ -135,11 +135,28 @@ pub fn Progress.undo_as_seen(edit self, seen: Progress, level: Level) -> Letter?
   letter
 }
 
-pub fn Progress.change_journal(edit self, level: Level, change: Change) {
-  claim changes_only_journal(old self, level, change, self)
+// Returns false, and clears nothing, if the save isn't the one that the player agreed to clear.
+pub fn Progress.start_over_as_seen(edit self, seen: Progress, level: Level) -> Bool {
+  claim result == (old self == seen)
+  claim result or identical(self, old self)
+  claim not result or changes_only_journal(old self, level, :start_over, self)
+
+  if self != seen { return false }
+  @change_journal(level, :start_over)
+  true
+}
+
+pub fn Progress.pause(edit self, level: Level, pause: Pause) {
+  claim changes_only_journal(old self, level, :pause(pause), self)
 
   // This isn't told what the player saw, so it mustn't take a letter away.
   claim @journal(level).letters == old @journal(level).letters
+
+  @change_journal(level, :pause(pause))
+}
+
+fn Progress.change_journal(edit self, level: Level, change: Change) {
+  claim changes_only_journal(old self, level, change, self)
 
   @journals.get_or_insert(level.id, Journal {}).apply(change)
 }
@@ -158,14 +175,13 @@ spec fn changes_only_journal(
 }
 
 // Undo brings back the village, the weather and the count of letters from just before the letter
-// was posted, however the player has waited since. `pauses` has true for Wait, and false to take
-// one back.
+// was posted, however the player has waited since.
 pub proof fn undo_restores_the_village(
   before: Progress,
   level: Level,
   word: Word,
   plot: Plot,
-  pauses: [Bool],
+  pauses: [Pause],
 ) {
   claim if posted_and_undone(before, level, word, plot, pauses) returns some(after) {
     after.game(level) == before.game(level)
@@ -177,17 +193,17 @@ fn posted_and_undone(
   level: Level,
   word: Word,
   plot: Plot,
-  pauses: [Bool],
+  pauses: [Pause],
 ) -> Progress? {
   claim if result is some(after) { after.journal(level) == before.journal(level) }
 
   var progress = copy before
   _ = try progress.post_as_seen(before, level, word, plot)
   spec letters = progress.journal(level).letters
-  for is_wait in pauses {
+  for pause in pauses {
     invariant progress.journal(level).letters == letters
 
-    progress.change_journal(level, if is_wait { :wait } else { :unwait })
+    progress.pause(level, pause)
   }
 
   seen = copy progress

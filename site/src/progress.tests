@@ -11,7 +11,7 @@ fn Progress.post(edit self, level: Level, word: Word, plot: Plot) -> Delivery? {
 
 fn solve(edit progress: Progress, level: Level) {
   for move in solutions.moves(level.id) {
-    for _ in 0..move.waits { progress.change_journal(level, :wait) }
+    for _ in 0..move.waits { progress.pause(level, :wait) }
     expect progress.post(level, move.word, plot_at(move.address)) is not none
   }
 }
@@ -53,7 +53,7 @@ test "after any play, the saved village has what each preview showed" (
   level = levels.named("open_country")
   var progress = Progress {}
   for (word, plot, waits) in moves {
-    for _ in 0..waits { progress.change_journal(level, :wait) }
+    for _ in 0..waits { progress.pause(level, :wait) }
     var expected = progress.game(level)
     if expected.preview(word, plot) is :accepted(delivery) and word.is_stocked {
       expected.land.cells[plot].tile = delivery.arrives()

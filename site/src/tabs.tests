@@ -71,6 +71,17 @@ test "a tab that missed a letter doesn't clear it unseen" {
   expect built(tab, "D4") is none and built(tab, "F3") is none
 }
 
+test "a letter that another tab posts while the question is open isn't cleared" {
+  set_time_limit(120s)
+  (tab, other) = (open_tab("/"), open_tab("/"))
+  tab.click("Mute")
+  post(tab)
+  tab.click("Start over")
+  send(other, "house", "D4")
+  tab.click("Clear it")
+  expect built(tab, "D4") == "house" and built(tab, "F3") == "ridge"
+}
+
 type Stamp = lane | stream | stable
 type Spot = c3 | d3 | e2 | f1
 type Move = wait | unwait | undo | reload | send(Stamp, Spot)

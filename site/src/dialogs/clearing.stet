@@ -3,12 +3,12 @@ import widgets/dialog
 import ../play
 
 pub fn ask_to_start_over() {
-  level_id = copy play.level.id
+  seen = copy play.shown
   is_sure = await dialog.confirm(
     if play.level.is_free_play() { "Clear the open country?" } else { "Clear this village?" },
     detail: "All that you've built here will go. Your album and your seals will stay.",
     accept: "Clear it",
     is_destructive: true,
   )
-  if is_sure and play.level.id == level_id { play.start_over() }
+  if is_sure { play.start_over(seen) }
 }
