@@ -14,10 +14,11 @@ import ./dialogs/villages { Villages }
 import ./keys
 import ./map/board { Board }
 import ./play
+import ./progress { Progress }
 import ./sound
 
 // Clearing a village can't be undone, so no single press does it.
-claim before play.start_over(_) { dialog.confirm returned true }
+claim before Progress.start_over_as_seen(_, _, _) { dialog.confirm returned true }
 
 type Folder = villages | album | help
 
