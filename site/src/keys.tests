@@ -1,5 +1,5 @@
 import test_tabs { open_tab }
-import ./page_steps { built, plot, promised }
+import ./page_steps { built, open_village, plot, promised, send }
 
 with test_tabs
 
@@ -42,4 +42,27 @@ test "keys change nothing behind the help" {
   expect tab.is_visible("BRIDGE → RIDGE") and tab.is_visible("BRIDGE → BRIDE")
   press_each(tab, "w w p escape")
   expect promised(tab) == ["RIDGE"] and built(tab, "F3") is none
+}
+
+fn hold(tab: test_tabs.BrowserTab, key: Str) {
+  tab.key_down(key)
+  for _ in 0..4 { tab.key_repeat(key) }
+  tab.key_up(key)
+}
+
+fn open_with_three_letters() -> test_tabs.BrowserTab {
+  tab = open_tab("/")
+  tab.click("Mute")
+  open_village(tab, "Open country")
+  for address in ["B5", "B6", "A6"] { send(tab, "lane", address) }
+  tab
+}
+
+test "holding U takes back one letter, and pressing it again takes another" {
+  set_time_limit(120s)
+  tab = open_with_three_letters()
+  hold(tab, "u")
+  expect built(tab, "A6") is none and built(tab, "B6") == "lane"
+  tab.press("u")
+  expect built(tab, "B6") is none and built(tab, "B5") == "lane"
 }
