@@ -1,4 +1,4 @@
-import test_tabs { open_tab }
+import test_tabs { css, open_tab }
 import ./page_steps { built, open_village, plot, promised, send }
 
 with test_tabs
@@ -65,4 +65,15 @@ test "holding U takes back one letter, and pressing it again takes another" {
   expect built(tab, "A6") is none and built(tab, "B6") == "lane"
   tab.press("u")
   expect built(tab, "B6") is none and built(tab, "B5") == "lane"
+}
+
+test "no key that's held down costs more than one letter" {
+  set_time_limit(300s)
+  key = each(commands.map(command => copy command.keys) + ["enter", "space"])
+  tab = open_with_three_letters()
+  tab.click(plot("C6"))
+  tab.focus("Undo")
+  hold(tab, key)
+  if tab.is_visible("Skip") { tab.click("Skip") }
+  expect tab.texts(css(".tally")) is ["2 letters sent" | "3 letters sent" | "4 letters sent"]
 }
