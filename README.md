@@ -39,7 +39,8 @@ These were decided here, where it's silent:
 - You can build over a lane, an arcade or your own work, but not over the post office or the old
   scenery, which includes the boats.
 - On a river you can only order what belongs in water, but whatever arrives there is built.
-- Waiting and Undo are free. Undo leaves the album and the seals as they are.
+- Waiting and Undo are free. Undo leaves the album and the seals as they are. There's no Redo, so
+  holding U takes back only one letter.
 - Start over and Play it again can't be undone, so they ask first.
 - In a tab that has missed another tab's move, Post it, Undo and Start over do nothing but catch
   up.

@@ -12,13 +12,14 @@ pub const commands: List<Command<Shortcut>> = [
   Command { id: :undo, label: "Undo", keys: "u" },
 ]
 
-pub fn run(shortcut: Shortcut) {
+// Only the last letter that's undone comes back to the desk, so Undo takes a press for each.
+pub fn run(shortcut: Shortcut, is_repeat: Bool) {
   match shortcut {
     :next_word => next_word()
     :wait => play.wait()
     :unwait => play.unwait()
     :post => if play.is_busy { play.skip_trip() } else { play.post() }
-    :undo => play.undo()
+    :undo => if not is_repeat { play.undo() }
   }
 }
 
