@@ -1,6 +1,6 @@
-import test_tabs { css, open_tab, wait }
+import test_tabs { css, open_blank_tab, open_tab, wait }
 import ./app
-import ./page_steps { post }
+import ./page_steps { post, save_key }
 import ./words { Word }
 
 with test_tabs
@@ -36,6 +36,23 @@ test "the album hides an accident's name until it's been built" {
   tab.click("ridge")
   expect tab.texts(css(".caption"))
     == ["RIDGE Fine views, but no way across. Soak BRIDGE in a blue shower."]
+}
+
+fn caption_for(entry: Str, accidents: Str) -> List<Text> {
+  tab = open_blank_tab()
+  tab.store(:local, save_key, `{"accidents": ` + accidents + "}")
+  tab.visit("/")
+  tab.click("Album")
+  tab.click(entry)
+  tab.texts(css(".caption i"))
+}
+
+test "RIDE's recipe starts from BRIDE, for a player who hasn't found RIDGE" {
+  expect caption_for("ride", `["bride", "ride"]`) == ["Soak BRIDE in any shower."]
+}
+
+test "a player who made ALE in one walk isn't told to find another word first" {
+  expect caption_for("ale", `["ale"]`) == ["It comes from a word that you haven't found yet."]
 }
 
 test "the album has a picture of every word" {
