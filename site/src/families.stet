@@ -22,9 +22,9 @@ fn winds_between(parent: Word, child: Word) -> List<Wind> {
 // How to get a word. It doesn't name a parent that the player hasn't found yet.
 pub fn recipe(word: Word, is_known: fn(Word) -> Bool) -> Text {
   if word.is_stocked { return "This one can be ordered." }
-  parent = Word.all.first_where(parent => not winds_between(parent, word).is_empty())
-    else panic("every accident has a parent")
-  if not is_known(parent) { return "Find the word before it first." }
+  parents = Word.all.filter(parent => not winds_between(parent, word).is_empty())
+  parent =
+    parents.first_where(is_known) else return "It comes from a word that you haven't found yet."
 
   shower = match winds_between(parent, word) {
     [:west] => "a blue shower"
@@ -39,4 +39,4 @@ expect generations(:stream) == [[:stream], [:steam], [:team, :stem], [:tea]]
 expect generations(:bridge) == [[:bridge], [:ridge, :bride], [:ride]]
 expect recipe(:pin, _ => true) == "Soak PINE in a purple shower."
 expect recipe(:tea, _ => true) == "Soak TEAM in any shower."
-expect recipe(:tea, word => word.is_stocked) == "Find the word before it first."
+expect recipe(:tea, word => word.is_stocked) == "It comes from a word that you haven't found yet."
