@@ -82,9 +82,10 @@ Each of these holds for any map, weather, word and save, provided that the call 
   said yes, and only if the save is the one that was shown.
 - **Waiting** (journal.stet). It moves the weather on by a step, builds nothing and costs no letter.
   The count of waits can't overflow.
-- **The album and the seals** (progress.stet). The album gains the word that was built and no other,
-  and counts each accident once. Finishing earns gold within par, and otherwise red, unless the
-  village has gold already. Wait, Undo and Start over change neither.
+- **The album and the seals** (progress.stet). A new game has no seals and no accidents. The album
+  gains the word that was built and no other, and counts each accident once. Finishing earns gold
+  within par, and otherwise red, unless the village has gold already. Wait, Undo and Start over
+  change neither.
 
 Two things that those proofs rely on are checked as the page is built: that each level lists all of
 its scenery, and that each blueprint has its own plot and starts unbuilt.

@@ -17,7 +17,13 @@ pub type Progress {
 
 pub Progress is Json
 
-pub fn Progress.new() -> Progress { Progress {} }
+pub fn Progress.new() -> Progress {
+  // The other claims only say how the seals and the album change, so these say how they start.
+  claim every level: Level { result.seal(level) is none }
+  claim every word: Word { result.knows(word) == word.is_stocked }
+
+  Progress {}
+}
 
 pub type Seal = red | gold
 
