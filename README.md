@@ -17,6 +17,16 @@ letters for a gold seal. Progress is saved in the browser. "How to play" lists t
 It's written in Stet, as HTML and SVG. Stet's pages are experimental, and this one has only been
 tried in Chromium.
 
+## Open questions for the owner
+
+- Should the player be told when a save can't be read? One unknown word is enough, as after rolling
+  back a release that added one. The page starts a new game and says nothing. The old text is kept
+  in the browser under "rain-on-the-plans.unread", but the page offers no way back to it.
+- Should a first-release save that bridged an old boat keep its bridge? Today the boat comes back,
+  so a letter that crossed there may build nothing, and those after it may meet other weather.
+- Should the album draw a word's branches apart? Its row "TEAM or STEM → TEA" suggests that STEM
+  soaks into TEA, and only TEAM does. The caption has it right.
+
 ## The rules
 
 These come from SPEC.md:
@@ -100,6 +110,7 @@ search for a route ends, or never panics.
   draws what they return. Page tests read back the envelope, the route, the drops, the showers, the
   carrier's walk, the tiles and where they're drawn, and play all ten villages to a gold seal.
 - Which letters are shown as washed off, and that no shower moves by the clock.
+- That the album's recipes work, and that a key that's held down costs at most one letter.
 - What happens on a reload, with two tabs that miss each other's moves, with full storage and with a
   damaged or edited save. Two tabs that save within milliseconds can still lose a move.
 - That the lowest toll is the rule for ties as it's worded above, and is the route that the first
