@@ -29,7 +29,11 @@ view Page() {
 
   <div
     class="page light"
-    on.keydown={if @listener.press(event, keys.commands) is some(shortcut) { keys.run(shortcut, event.repeat) }}
+    on.keydown={
+      if @listener.press(event, keys.commands) is some(shortcut) {
+        keys.run(shortcut, event.repeat)
+      }
+    }
   >
     <header>
       <h1>"Rain on the Plans"</h1>
