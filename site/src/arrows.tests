@@ -1,0 +1,66 @@
+// Tests of the album's arrows, which are read as a player reads them: by where they're drawn.
+import json
+import test_tabs { BoundingBox, BrowserTab, css, open_blank_tab }
+import ./app
+import ./page_steps { save_key }
+import ./wording { capitals }
+import ./words { Word }
+
+with test_tabs
+
+const accidents = Word.all.filter(word => not word.is_stocked)
+
+fn open_album(found: List<Word>) -> BrowserTab {
+  tab = open_blank_tab()
+  tab.store(:local, save_key, json.fill(`{"accidents": ?}`, found.map(word => "{word.name}")))
+  tab.visit("/")
+  tab.click("Album")
+  tab
+}
+
+data Entry { word: Word, box: BoundingBox }
+
+// These go by the pictures, since a silhouette has no name.
+fn entries(tab: BrowserTab) -> List<Entry> {
+  Word.all.flat_map(
+    word => tab.bounding_boxes(css(".entry:has([data-drawing={word.name}])"))
+      .map(box => Entry { word, box })
+  )
+}
+
+fn nearest(candidates: [Entry], arrow: BoundingBox) -> Text {
+  entry = candidates.min_by(entry => distance(entry.box, arrow)) else return "nothing"
+  capitals(entry.word)
+}
+
+fn distance(a: BoundingBox, b: BoundingBox) -> Int {
+  across = (a.x + a.width / 2.0) - (b.x + b.width / 2.0)
+  down = (a.y + a.height / 2.0) - (b.y + b.height / 2.0)
+  (across * across + down * down).sqrt().to_int() else panic("a box has a place")
+}
+
+// Each arrow that matches, as in "TEAM to TEA". It joins the nearest picture on either side.
+fn drawn_arrows(tab: BrowserTab, selector: Str) -> List<Text> {
+  all = entries(tab)
+  tab.bounding_boxes(css(selector)).map(arrow => {
+    from = nearest(all.filter(entry => entry.box.x < arrow.x), arrow)
+    to = nearest(all.filter(entry => entry.box.x > arrow.x), arrow)
+    "{from} to {to}"
+  })
+}
+
+fn family_arrows(tab: BrowserTab, word: Word) -> List<Text> {
+  drawn_arrows(tab, "li:has([aria-label={word.name}]) .arrow").sorted()
+}
+
+test "STREAM's branches are drawn apart, and no arrow leaves STEM" {
+  set_time_limit(120s)
+  expect family_arrows(open_album(accidents), :stream)
+    == ["STEAM to STEM", "STEAM to TEAM", "STREAM to STEAM", "TEAM to TEA"]
+}
+
+test "RIDE has an arrow from RIDGE and another from BRIDE" {
+  set_time_limit(120s)
+  expect family_arrows(open_album(accidents), :bridge)
+    == ["BRIDE to RIDE", "BRIDGE to BRIDE", "BRIDGE to RIDGE", "RIDGE to RIDE"]
+}
