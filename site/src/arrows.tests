@@ -4,7 +4,7 @@ import test_tabs { BoundingBox, BrowserTab, css, open_blank_tab }
 import ./app
 import ./page_steps { save_key }
 import ./wording { capitals }
-import ./words { Word }
+import ./words { Wind, Word }
 
 with test_tabs
 
@@ -63,4 +63,34 @@ test "RIDE has an arrow from RIDGE and another from BRIDE" {
   set_time_limit(120s)
   expect family_arrows(open_album(accidents), :bridge)
     == ["BRIDE to RIDE", "BRIDGE to BRIDE", "BRIDGE to RIDGE", "RIDGE to RIDE"]
+}
+
+// Each pair of words that one soaking joins.
+fn real_soakings() -> List<Text> {
+  var pairs = List<Text>()
+  for from in Word.all {
+    for to in Word.all {
+      if to != from and Wind.all.any(wind => from.soaked(wind) == to) {
+        pairs.push("{capitals(from)} to {capitals(to)}")
+      }
+    }
+  }
+
+  pairs.sorted()
+}
+
+test "there are 32 soakings, and none of them is of LANE or ARCADE" {
+  pairs = real_soakings()
+  expect pairs.size == 32 and pairs.has("PLANE to LANE")
+  expect not pairs.any(pair => pair.starts_with("LANE") or pair.starts_with("ARCADE"))
+}
+
+test "every arrow is a soaking, and every soaking has an arrow, with no scrolling sideways" {
+  set_time_limit(120s)
+  tab = open_album(if each(true, false) { accidents } else { [] })
+  for (width, height) in [(1280, 800), (667, 375), (360, 740)] {
+    tab.resize(width, height)
+    expect drawn_arrows(tab, "dialog .arrow").sorted() == real_soakings()
+    expect not tab.overflows_horizontally(css("html, dialog, dialog li"))
+  }
 }
