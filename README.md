@@ -24,8 +24,6 @@ tried in Chromium.
   in the browser under "rain-on-the-plans.unread", but the page offers no way back to it.
 - Should a first-release save that bridged an old boat keep its bridge? Today the boat comes back,
   so a letter that crossed there may build nothing, and those after it may meet other weather.
-- Should the album draw a word's branches apart? Its row "TEAM or STEM → TEA" suggests that STEM
-  soaks into TEA, and only TEAM does. The caption has it right.
 
 ## The rules
 
@@ -49,6 +47,9 @@ These were decided here, where it's silent:
 - You can build over a lane, an arcade or your own work, but not over the post office or the old
   scenery, which includes the boats.
 - On a river you can only order what belongs in water, but whatever arrives there is built.
+- Every arrow in the album is a real soaking, and every real soaking has an arrow. So RIDE, which
+  two words lead to, is drawn twice. A screen reader hears "team soaks into" for an arrow, or "The
+  4-letter word soaks into" until that word has been found.
 - Waiting and Undo are free. Undo leaves the album and the seals as they are. There's no Redo, so
   holding U takes back only one letter.
 - Start over and Play it again can't be undone, so they ask first.
@@ -110,6 +111,8 @@ search for a route ends, or never panics.
   draws what they return. Page tests read back the envelope, the route, the drops, the showers, the
   carrier's walk, the tiles and where they're drawn, and play all ten villages to a gold seal.
 - Which letters are shown as washed off, and that no shower moves by the clock.
+- That the album's arrows are just the 32 soakings, both as they're drawn and as they're labelled
+  for a screen reader, and that it fits 360 pixels. Nobody has tried it with a real screen reader.
 - That the album's recipes work, and that a key that's held down costs at most one letter.
 - What happens on a reload, with two tabs that miss each other's moves, with full storage and with a
   damaged or edited save. Two tabs that save within milliseconds can still lose a move.

@@ -26,13 +26,13 @@ test "the album hides an accident's name until it's been built" {
   tab.click("Album")
   expect tab.has_text(css(".intro"), "found 0 of the 30 tiles")
   expect tab.texts(css("li:has([aria-label=bridge]) .entry"))
-    == ["BRIDGE", "?????", "?????", "????"]
+    == ["BRIDGE", "?????", "????", "?????", "????"]
   tab.click("Close")
   post(tab)
   tab.click("Album")
   expect tab.has_text(css(".intro"), "found 1 of the 30 tiles")
   expect tab.texts(css("li:has([aria-label=bridge]) .entry"))
-    == ["BRIDGE", "RIDGE", "?????", "????"]
+    == ["BRIDGE", "RIDGE", "????", "?????", "????"]
   tab.click("ridge")
   expect tab.texts(css(".caption"))
     == ["RIDGE Fine views, but no way across. Soak BRIDGE in a blue shower."]
@@ -48,7 +48,8 @@ fn caption_for(entry: Str, accidents: Str) -> List<Text> {
 }
 
 test "RIDE's recipe starts from BRIDE, for a player who hasn't found RIDGE" {
-  expect caption_for("ride", `["bride", "ride"]`) == ["Soak BRIDE in any shower."]
+  ride = css(".forked > :{each("first", "last")}-child [aria-label=ride]")
+  expect caption_for(ride, `["bride", "ride"]`) == ["Soak BRIDE in any shower."]
 }
 
 test "a player who made ALE in one walk isn't told to find another word first" {
@@ -59,8 +60,8 @@ test "the album has a picture of every word" {
   tab = open_tab("/")
   tab.click("Album")
 
-  // LANE is there twice, by itself and as what becomes of PLANE.
-  expect tab.count(css(".entry .picture")) == Word.all.size + 1
+  // LANE is there by itself and after PLANE, and RIDE is on both of BRIDGE's branches.
+  expect tab.count(css(".entry .picture")) == Word.all.size + 2
 }
 
 test "no word's picture is blank, or another word's" {
@@ -69,9 +70,14 @@ test "no word's picture is blank, or another word's" {
   tab.click("Album")
   var seen = Map<Text, Word>()
   for word in Word.all {
-    // LANE's second picture is in another row.
-    row = if word == :lane { "li:first-child" } else { "li" }
-    drawing = "{row} .entry [data-drawing={word.name}]"
+    // Of a word that's drawn twice, this takes the first.
+    place = match word {
+      :lane => ".family:first-child"
+      :ride => ".forked > :first-child"
+      else => ".family"
+    }
+
+    drawing = "{place} .entry [data-drawing={word.name}]"
     shapes = ["path", "rect", "circle", "ellipse:not(.shadow)"]
     counts = shapes.map(shape => tab.count(css("{drawing} {shape}")))
     expect counts.sum() > 0

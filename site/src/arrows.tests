@@ -94,3 +94,24 @@ test "every arrow is a soaking, and every soaking has an arrow, with no scrollin
     expect not tab.overflows_horizontally(css("html, dialog, dialog li"))
   }
 }
+
+test "a screen reader hears each soaking as the word, the arrow and then what it makes" {
+  tab = open_album(accidents)
+  for from in Word.all {
+    arrow = "[role=img][aria-label='{from.name} soaks into']"
+    heard = tab.texts(css("{arrow} + .entry")).map(to => "{capitals(from)} to {to}")
+    expect heard.sorted() == real_soakings().filter(pair => pair.starts_with("{capitals(from)} "))
+  }
+}
+
+test "in a new game the accidents are silhouettes, which neither a word nor an arrow names" {
+  tab = open_album([])
+  expect tab.has_text(css(".intro"), "found 0 of the 30 tiles")
+  (_, some(album)) = tab.screen().cut_text("(dialog: Album)") else panic("the album is open")
+  expect album.contains("(stream soaks into)") and album.contains("(The 5-letter word soaks into)")
+  said = album.lower_ascii().bytes.map(byte => if byte is 'a'..='z' { byte } else { ' ' })
+  for word in accidents {
+    expect not said.contains(" {word.name} ")
+    expect tab.count(css(".entry:not(.unknown) [data-drawing={word.name}]")) == 0
+  }
+}

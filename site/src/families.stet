@@ -2,17 +2,9 @@
 import ./wording { capitals }
 import ./words { Wind, Word }
 
-// The word itself, then what one soaking can leave, then two, and so on.
-pub fn generations(word: Word) -> List<List<Word>> {
-  var found = List<List<Word>>()
-  var latest: List<Word> = [word]
-  while not latest.is_empty() {
-    found.push(latest)
-    latest =
-      Word.all.filter(child => latest.any(parent => not winds_between(parent, child).is_empty()))
-  }
-
-  found
+// The words that one soaking can make of this one. The album draws an arrow to each.
+pub fn children(parent: Word) -> List<Word> {
+  Word.all.filter(child => not winds_between(parent, child).is_empty())
 }
 
 fn winds_between(parent: Word, child: Word) -> List<Wind> {
@@ -35,8 +27,10 @@ pub fn recipe(word: Word, is_known: fn(Word) -> Bool) -> Text {
   "Soak {capitals(parent)} in {shower}."
 }
 
-expect generations(:stream) == [[:stream], [:steam], [:team, :stem], [:tea]]
-expect generations(:bridge) == [[:bridge], [:ridge, :bride], [:ride]]
+expect children(:stream) == [:steam] and children(:steam) == [:team, :stem]
+expect children(:team) == [:tea] and children(:stem) == []
+expect children(:bridge) == [:ridge, :bride]
+expect children(:ridge) == [:ride] and children(:bride) == [:ride]
 expect recipe(:pin, _ => true) == "Soak PINE in a purple shower."
 expect recipe(:tea, _ => true) == "Soak TEAM in any shower."
 expect recipe(:tea, word => word.is_stocked) == "It comes from a word that you haven't found yet."

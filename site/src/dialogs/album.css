@@ -1,12 +1,19 @@
 .intro { margin: 0 0 12px; font: 16.5px/1.3 var(--font-heading) }
 
-ul { display: flex; flex-wrap: wrap; gap: 8px; margin: 0; padding: 0 0 12px; list-style: none }
-li { display: flex; flex: auto; align-items: center; justify-content: center; gap: 3px; min-width: 0; margin: 0; padding: 6px; border-radius: 4px; background: var(--paper); box-shadow: var(--lift) }
-.arrow { color: var(--west-rain); font-weight: 700 }
+ul { margin: 0; padding: 0; list-style: none }
+li { display: flex; align-items: center; gap: 3px; margin: 0 }
 
-.or { color: var(--faded-ink); font-family: var(--font-heading) }
+.families { display: flex; flex-wrap: wrap; gap: 8px; padding-bottom: 12px; container-type: inline-size }
+.family { flex: auto; justify-content: center; padding: 6px; border-radius: 4px; background: var(--paper); box-shadow: var(--lift) }
+.arrow { display: flex; color: var(--west-rain) }
+.arrow :global(svg) { width: 14px; height: 14px }
 
-.entry { display: grid; flex: 0 1 auto; width: 62px; justify-items: center; gap: 2px; min-width: 0; padding: 3px; border-radius: 6px; font: 700 12.5px/1.2 var(--font-typed) }
+/* There are two winds, so a fork has two branches. Their arrows fan out from the word between. */
+.forked > :first-child > .arrow { translate: 0 20px; rotate: -35deg }
+.forked > :last-child > .arrow { translate: 0 -20px; rotate: 35deg }
+
+/* The longest family is four words across, and has to fit a phone. */
+.entry { display: grid; width: min(62px, 25cqw - 18px); justify-items: center; gap: 2px; min-width: 0; padding: 3px; border-radius: 6px; font: 700 12.5px/1.2 var(--font-typed) }
 .entry :global(.picture) { width: 100%; border-radius: 4px; background: #d7e7b2 }
 .accident :global(.picture) { background: #cfe3f5 }
 .unknown { color: var(--faded-ink) }
@@ -14,6 +21,8 @@ li { display: flex; flex: auto; align-items: center; justify-content: center; ga
 .unknown :global(.picture > *) { filter: brightness(0) invert(.68) }
 .entry[aria-pressed=true] { box-shadow: 0 0 0 2.5px var(--post-red) }
 
-.caption { position: sticky; bottom: -14px; margin: 0; padding: 10px 14px; border-radius: 4px; background: var(--ink); color: var(--paper); font: 17px/1.3 var(--font-heading) }
+.caption { position: sticky; bottom: -24px; margin: 0; padding: 10px 14px; border-radius: 4px; background: var(--ink); color: var(--paper); font: 17px/1.3 var(--font-heading) }
 .caption b { font-family: var(--font-typed) }
 .caption i { color: #f5d98a }
+
+@media (max-width: 820px) { .caption { bottom: -14px } }

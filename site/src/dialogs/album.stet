@@ -1,4 +1,5 @@
 // The illustrated vocabulary. An accident is only a silhouette until it has been built.
+import icons { Icon }
 import ../art/tile { Picture }
 import ../families
 import ../play
@@ -14,23 +15,37 @@ pub view Album() {
     "You've found {play.shown.accidents_found()} of the {accident_count} tiles that can only be had by accident. "
     "Each arrow is a soaking."
   </p>
-  <ul>
+  <ul class="families">
     for word in Word.all if word.is_stocked {
-      <li>
-        for depth, generation in families.generations(word) key depth {
-          if depth > 0 { <span class="arrow" aria-hidden="true">"→"</span> }
-          for index, member in generation key member {
-            if index > 0 { <i class="or">"or"</i> }
-            <Entry word={member} is_picked={member == @picked} on.pick={@picked = member}/>
-          }
-        }
-      </li>
+      <li class="family"><Tree word={word} picked={edit @picked}/></li>
     }
   </ul>
   <p class="caption" role="status">
     if play.shown.knows(@picked) { <b>{capitals(@picked)}</b> " {@picked.caption} " }
     <i>{families.recipe(@picked, word => play.shown.knows(word))}</i>
   </p>
+}
+
+// A word, with a branch for each word that one soaking makes of it.
+view Tree(word: Word, edit picked: Word) {
+  live branches = families.children(word)
+  live name = if play.shown.knows(word) {
+    "{word.name}"
+  } else {
+    "The {word.name.size}-letter word"
+  }
+
+  <Entry word={word} is_picked={word == @picked} on.pick={@picked = word}/>
+  if not @branches.is_empty() {
+    <ul class="branches" class.forked={@branches.size > 1}>
+      for child in @branches {
+        <li>
+          <span class="arrow" role="img" aria-label="{@name} soaks into"><Icon name={icons.arrow_right}/></span>
+          <Tree word={child} picked={edit @picked}/>
+        </li>
+      }
+    </ul>
+  }
 }
 
 view Entry(word: Word, is_picked: Bool, on.pick) {
