@@ -40,7 +40,9 @@ view Tree(word: Word, edit picked: Word) {
     <ul class="branches" class.forked={@branches.size > 1}>
       for child in @branches {
         <li>
-          <span class="arrow" role="img" aria-label="{@name} soaks into"><Icon name={icons.arrow_right}/></span>
+          <span class="arrow" role="img" aria-label="{@name} soaks into">
+            <Icon name={icons.arrow_right}/>
+          </span>
           <Tree word={child} picked={edit @picked}/>
         </li>
       }
