@@ -1,7 +1,10 @@
 // Tests of saves that can't be read.
+import json
+import random
 import test_tabs { BrowserTab, css, open_blank_tab, wait }
 import ./app
-import ./page_steps { promised, save_key }
+import ./page_steps { plot, post, promised, save_key }
+import ./progress { Progress }
 
 with test_tabs
 
@@ -52,4 +55,118 @@ test "there's no notice for a new player, or for an edited save that can be read
   expect notices(tab) == 0 and tab.stored(:local, unread_key) is none
   tab.click("Album")
   expect tab.has_text(css(".intro"), "found {if is_new { 0 } else { 1 }} of the 30 tiles")
+}
+
+// Everything that writes the save.
+type Move = wait | unwait | post | undo | start_over | change_village
+
+// Returns false if the page didn't offer the move.
+fn try_move(tab: BrowserTab, move: Move) -> Bool {
+  if move == :post { tab.click(plot("C3")) }
+  button = match move {
+    :wait => "Wait"
+    :unwait => "Take back a wait"
+    :post => "Post it"
+    :undo => "Undo"
+    :start_over => "Start over"
+    :change_village => "Villages"
+  }
+
+  if tab.is_disabled(button) { return false }
+  tab.click(button)
+  match move {
+    :post => if tab.is_visible("Skip") { tab.click("Skip") }
+    :start_over => tab.click("Clear it")
+    :change_village => tab.click(css("li:nth-child(-n+2) > .postcard:not([aria-current=true])"))
+    else => {}
+  }
+
+  true
+}
+
+test "whichever move replaces an unreadable save in an open tab, it's told of and kept" {
+  set_time_limit(120s)
+  (move, is_heard) = (Move.all[each(0..Move.all.size)], each(true, false))
+  tab = open_with(none)
+  post(tab)
+  tab.click("Wait")
+  tab.store(:local, save_key, zebra_save, is_heard: is_heard)
+  expect notices(tab) == if is_heard { 1 } else { 0 }
+  expect try_move(tab, move)
+  expect notices(tab) == 1 and tab.stored(:local, unread_key) == zebra_save
+  expect is_readable(tab.stored(:local, save_key))
+}
+
+fn is_readable(save: Text?) -> Bool {
+  if save is some(text) { json.try_decode<Progress>(text) is not none } else { true }
+}
+
+// What another tab, another release or an editor might leave. The last three can be read.
+const strange_saves: List<Text?> = [
+  zebra_save,
+  "",
+  "null",
+  `{"journals": 7`,
+  `{"journals": {"first_post": {"letters": [{"word": "house", "plot": 54, "waits": 0}]}}}`,
+  " ☔ \"Regen\"\n\t",
+  `{"accidents": ["ridge", "ridge", "lane"]}`,
+  `{"journals": {"first_post": {"waits": 5}}, "weather": "fair"}`,
+  none,
+]
+
+test "whatever happens, an unreadable save is never replaced untold or unkept" {
+  set_time_limit(300s)
+
+  // A session takes seconds, so there are a few long ones, and not hundreds of generated ones.
+  var rng = random.new(each(1, 2, 3, 4))
+  tab = open_with(none)
+
+  // `told_of` is the unreadable save that the tab last found there, if it did find one.
+  var told_of: Text? = none, is_showing = false, last_replaced: Text? = none
+  for _ in 0..60 {
+    before = tab.stored(:local, save_key)
+    var found = before
+    match rng.below(8) {
+      0 | 1 | 2 => {
+        found = strange_saves[rng.below(strange_saves.size)]
+        if found == before { continue }
+        is_heard = rng.below(2) == 0
+        tab.store(:local, save_key, found, is_heard: is_heard)
+        if not is_heard { continue }
+      }
+      3 => {
+        tab.reload()
+        (told_of, is_showing) = (none, false)
+      }
+      4 => {
+        if is_showing { tab.click("OK") }
+        is_showing = false
+        wait(1m)
+        expect notices(tab) == 0
+        continue
+      }
+      else => {
+        if not try_move(tab, Move.all[rng.below(Move.all.size)]) { continue }
+        if not is_readable(before) and tab.stored(:local, save_key) != before {
+          last_replaced = before
+        }
+      }
+    }
+
+    if not is_readable(found) and found != told_of { is_showing = true }
+    now = tab.stored(:local, save_key)
+    told_of = if is_readable(now) { none } else { now }
+    expect notices(tab) == if is_showing { 1 } else { 0 }
+    if is_readable(now) { expect tab.stored(:local, unread_key) == last_replaced }
+  }
+}
+
+test "the latest unreadable save is the one that's kept, however many came before it" {
+  set_time_limit(120s)
+  tab = open_with(none)
+  for save in strange_saves.filter(save => not is_readable(save)) {
+    tab.store(:local, save_key, save)
+    tab.click("Wait")
+    expect tab.stored(:local, unread_key) == save
+  }
 }
