@@ -19,9 +19,6 @@ tried in Chromium.
 
 ## Open questions for the owner
 
-- Should the player be told when a save can't be read? One unknown word is enough, as after rolling
-  back a release that added one. The page starts a new game and says nothing. The old text is kept
-  in the browser under "rain-on-the-plans.unread", but the page offers no way back to it.
 - Should a first-release save that bridged an old boat keep its bridge? Today the boat comes back,
   so a letter that crossed there may build nothing, and those after it may meet other weather.
 
@@ -55,9 +52,17 @@ These were decided here, where it's silent:
 - Start over and Play it again can't be undone, so they ask first.
 - In a tab that has missed another tab's move, Post it, Undo and Start over do nothing but catch
   up.
-- A save that can't be read starts a new game. In one that's been edited, a letter that couldn't
-  have been posted builds nothing, the album counts each accident once, and a result with fewer
-  letters than the village has blueprints earns no seal. The rest of it is believed.
+- A save that can't be read is never replaced without the player being told and its text being
+  kept. One unknown word is enough to make it unreadable. The notice stays until it's dismissed or
+  the page is left, and the game can be played meanwhile.
+- A page that opens on such a save starts a new game. A tab that was already being played keeps the
+  game that it has, and its notice says that instead.
+- The text stays in place until the first move, and is then under "rain-on-the-plans.unread". Only
+  the latest such text is kept, and the page offers no way to load it. While there's no room for
+  the copy, the text stays in place and moves aren't saved.
+- In a save that's been edited but can be read, a letter that couldn't have been posted builds
+  nothing, the album counts each accident once, and a result with fewer letters than the village
+  has blueprints earns no seal. The rest of it is believed.
 - The first release let a letter replace an old boat. In a save, that letter now builds nothing, but
   takes as long as it did. So later letters arrive as they did, unless they crossed what it built.
 
@@ -99,7 +104,8 @@ Each of these holds for any map, weather, word and save, provided that the call 
   change neither.
 
 Two things that those proofs rely on are checked as the page is built: that each level lists all of
-its scenery, and that each blueprint has its own plot and starts unbuilt.
+its scenery, and that each blueprint has its own plot and starts unbuilt. The compiler also checks that
+only `save.change` and the Mute button write to the browser's storage.
 
 ## What's only tested
 
@@ -116,6 +122,8 @@ search for a route ends, or never panics.
 - That the album's recipes work, and that a key that's held down costs at most one letter.
 - What happens on a reload, with two tabs that miss each other's moves, with full storage and with a
   damaged or edited save. Two tabs that save within milliseconds can still lose a move.
+- That an unreadable save is told of and kept exactly, whichever move replaces it, and whether or
+  not the tab heard of it. Sessions of damage, moves and reloads are drawn at random.
 - That the lowest toll is the rule for ties as it's worded above, and is the route that the first
   release took. Both are compared with slower searches, on random maps.
 - That the first release's saves give the same villages. saves.tests records two of them, every
@@ -135,7 +143,7 @@ All of it is in site/src.
 | words, grid, land, route, weather, delivery, game | The rules, with no vars or views |
 | level, levels, journal, progress | The villages, and what's saved |
 | trip, wording, families | What the page acts out and says |
-| play, keys, sound | The page's state |
+| play, save, keys, sound | The page's state |
 | app, map/, desk/, dialogs/ | The views, each with its style sheet |
 | art/ | The drawings, whose paints are in site/paints.css |
 

@@ -15,10 +15,14 @@ import ./keys
 import ./map/board { Board }
 import ./play
 import ./progress { Progress }
+import ./save
 import ./sound
 
 // Clearing a village can't be undone, so no single press does it.
 claim before Progress.start_over_as_seen(_, _, _) { dialog.confirm returned true }
+
+// Only `save.change` looks at what it's about to replace, so no move may go round it.
+claim never uses Storage.set except [save.change, sound.toggle]
 
 type Folder = villages | album | help
 

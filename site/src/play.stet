@@ -1,11 +1,11 @@
 // The page's state. The views read it, and change it only through the functions here.
-import storage
 import widgets/toasts
 import ./delivery { Delivery }
 import ./grid { Plot, plot_at }
 import ./journal { Pause }
 import ./levels
 import ./progress { Progress }
+import ./save
 import ./sound
 import ./trip { Trip }
 import ./wording { capitals }
@@ -15,12 +15,10 @@ import ./words { Word }
 const step_time = 320ms
 const pause_time = 700ms
 
-live store = storage.slot("rain-on-the-plans", Progress())
-
 pub var trip: Trip? = none
 
 // Until a trip ends, the page shows things as they were when the letter was posted.
-pub live shown = if @trip is some(trip) { trip.before } else { @store.value }
+pub live shown = if @trip is some(trip) { trip.before } else { save.progress }
 pub live level = levels.named(@shown.level_id)
 pub live journal = @shown.journal(@level)
 pub live game = @journal.replay(@level)
@@ -31,7 +29,7 @@ pub live is_busy = @trip is not none
 var chosen: Word? = none
 
 // A new player finds the first letter already addressed, and about to go wrong.
-pub var address: Plot? = if @store.found is none { plot_at("F3") } else { none }
+pub var address: Plot? = if save.is_new { plot_at("F3") } else { none }
 
 pub live word = if @chosen is some(word) and @level.stock.has(word) {
   word
@@ -61,19 +59,19 @@ pub fn unwait() { pause(:unwait) }
 fn pause(kind: Pause) {
   if @is_busy { return }
   current = copy @level
-  @store.change(saved => saved.pause(current, kind))
+  save.change(saved => saved.pause(current, kind))
 }
 
 // `seen` is the save that was showing when the player asked.
 pub fn start_over(seen: Progress) {
   if @is_busy { return }
   current = levels.named(seen.level_id)
-  if @store.change(saved => saved.start_over_as_seen(seen, current)) { clear_desk() }
+  if save.change(saved => saved.start_over_as_seen(seen, current)) { clear_desk() }
 }
 
 pub fn open(level_id: Str) {
   skip_trip()
-  @store.change(saved => saved.level_id = level_id)
+  save.change(saved => saved.level_id = level_id)
   clear_desk()
 }
 
@@ -86,7 +84,7 @@ fn clear_desk() {
 pub fn undo() {
   if @is_busy { return }
   (seen, current) = (copy @shown, copy @level)
-  letter = @store.change(saved => saved.undo_as_seen(seen, current)) else return
+  letter = save.change(saved => saved.undo_as_seen(seen, current)) else return
   @chosen = letter.word
   @address = letter.plot
 }
@@ -95,7 +93,7 @@ pub fn post() {
   if @is_busy { return }
   plot = @address else return
   (seen, current, sent) = (copy @shown, copy @level, @word)
-  posted = @store.change(saved => saved.post_as_seen(seen, current, sent, plot))
+  posted = save.change(saved => saved.post_as_seen(seen, current, sent, plot))
   if posted is some(delivery) { act_out(seen, delivery) }
 }
 

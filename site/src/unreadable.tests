@@ -1,9 +1,9 @@
 // Tests of saves that can't be read.
 import json
 import random
-import test_tabs { BrowserTab, css, open_blank_tab, wait }
+import test_tabs { BrowserTab, css, open_blank_tab, open_tab, wait }
 import ./app
-import ./page_steps { plot, post, promised, save_key }
+import ./page_steps { built, click_times, plot, post, promised, save_key }
 import ./progress { Progress }
 
 with test_tabs
@@ -168,5 +168,66 @@ test "the latest unreadable save is the one that's kept, however many came befor
     tab.store(:local, save_key, save)
     tab.click("Wait")
     expect tab.stored(:local, unread_key) == save
+  }
+}
+
+test "each open tab is told, and one that was being played keeps its game" {
+  tab = open_with(none)
+  post(tab)
+  tab.store(:local, save_key, zebra_save)
+  other = open_tab("/")
+  expect other.is_visible(new_game) and built(other, "F3") is none
+  expect tab.is_visible(
+    "Your saved game couldn't be read, so this tab carries on from where it was. "
+      + "The old one has been kept in this browser."
+  )
+  tab.click("Wait")
+  expect built(tab, "F3") == "ridge" and built(other, "F3") == "ridge"
+  other.click("Wait")
+  expect notices(tab) == 1 and notices(other) == 1
+  expect tab.stored(:local, unread_key) == zebra_save
+}
+
+test "an open tab that hadn't been played says that it's a new game" {
+  tab = open_with(none)
+  tab.store(:local, save_key, zebra_save)
+  expect tab.is_visible(new_game)
+}
+
+test "with storage full, the text stays in place, and a notice that's dismissed stays away" {
+  tab = open_with(zebra_save)
+  tab.set_storage_full(true)
+  tab.click("OK")
+  click_times(tab, "Wait", 2)
+  expect promised(tab) == ["BRIDGE"] and notices(tab) == 0
+  expect tab.stored(:local, save_key) == zebra_save
+  tab.set_storage_full(false)
+  post(tab)
+  expect built(tab, "F3") == "bridge" and tab.stored(:local, unread_key) == zebra_save
+}
+
+test "a text that there's no room to copy isn't replaced" {
+  set_time_limit(120s)
+  huge = "?".repeat(3_000_000)
+  tab = open_with(huge)
+
+  // Asking about layout moves the test to Chromium, whose storage holds about 5 MB.
+  _ = tab.bounding_box(css(".toast"))
+  click_times(tab, "Wait", 2)
+  expect promised(tab) == ["BRIDGE"] and notices(tab) == 1
+  expect tab.is_visible("Your changes couldn't be saved on this device.")
+  expect tab.stored(:local, save_key) == huge
+}
+
+test "the notice outlasts the album's news, and covers nothing that's needed to play" {
+  set_time_limit(120s)
+  tab = open_with(zebra_save)
+  post(tab)
+  expect tab.count(css(".toast")) == 2
+  wait(1m)
+  for (width, height) in [(1280, 800), (900, 700), (360, 740)] {
+    tab.resize(width, height)
+    toast = tab.bounding_box(css(".toast", showing: notice))
+    expect not tab.bounding_boxes(css(".tools, .plots, .desk")).any(box => box.overlaps(toast))
   }
 }
