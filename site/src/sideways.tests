@@ -1,7 +1,9 @@
 // Tests of a phone on its side.
 import test_tabs { BoundingBox, BrowserTab, css, open_blank_tab }
 import ./app
-import ./page_steps { click_times, promised }
+import ./levels
+import ./page_steps { click_times, open_village, plot, post, promised, save_key }
+import ./solutions
 
 with test_tabs
 
@@ -23,16 +25,19 @@ fn is_inside(inner: BoundingBox, outer: BoundingBox) -> Bool {
     and inner.y + inner.height <= outer.y + outer.height
 }
 
-// The whole map, the envelope's answer and the buttons are on the screen, and clear of each other.
-fn Phone.expect_game_in_sight(self) {
+// Each match is wholly on the screen, and clear of the others.
+fn Phone.expect_on_screen(self, selector: Str) {
   screen = BoundingBox { x: 0.0, y: 0.0, width: F64(@width), height: F64(@height) }
-  parts = @tab.bounding_boxes(css(".board, .envelope, .controls button"))
-  expect parts.size == 5
+  parts = @tab.bounding_boxes(css(selector))
   for part in parts {
     expect is_inside(part, screen) and parts.count(other => other.overlaps(part)) == 1
   }
+}
 
-  envelope = parts[1]
+fn Phone.expect_game_in_sight(self) {
+  @expect_on_screen(".tools, .board, .envelope, .controls button")
+  expect @tab.is_visible("Wait") and @tab.is_visible("Post it") and @tab.is_visible(css(".note"))
+  envelope = @tab.bounding_box(css(".envelope"))
   expect @tab.bounding_boxes(css(".envelope p")).all(line => is_inside(line, envelope))
 }
 
@@ -47,4 +52,73 @@ test "on its side, a phone shows the map and the envelope while Wait is pressed"
   phone.expect_game_in_sight()
   bridge = tab.bounding_box(css(".arrives strong"))
   expect promised(tab) == ["BRIDGE"] and (bridge.x, bridge.y) == (ridge.x, ridge.y)
+}
+
+fn each_phone() -> Phone {
+  (width, height) = each((844, 390), (667, 375))
+  open_phone(width, height)
+}
+
+test "every village can be played through on a phone's side, with the game always in sight" {
+  set_time_limit(300s)
+  phone = each_phone()
+  tab = phone.tab
+  for level in levels.all[..10] {
+    phone.expect_game_in_sight()
+    tab.click(css(".hint"))
+    tab.click(css(".commission li:last-child .wish"))
+    expect tab.is_visible(level.hint)
+    phone.expect_game_in_sight()
+    for move in solutions.moves(level.id) {
+      for _ in 0..move.waits { tab.press("w") }
+      tab.click(css(".stamps button", text: move.word.name))
+      tab.click(plot(move.address))
+      phone.expect_game_in_sight()
+      post(tab)
+    }
+
+    phone.expect_on_screen(".board, .thanks")
+    tab.click(css(".thanks .primary"))
+  }
+}
+
+test "each stamp of the open country can be chosen on a phone's side, with the game in sight" {
+  set_time_limit(300s)
+  phone = each_phone()
+  tab = phone.tab
+  open_village(tab, "Open country")
+  stock = levels.named("open_country").stock
+  expect stock.size == 20
+  for word in stock {
+    tab.click(css(".stamps button", text: word.name))
+    phone.expect_game_in_sight()
+    tab.click(plot("F1"))
+    expect tab.texts(css(".stamps [aria-pressed=true]")) == [word.name] and promised(tab).size == 1
+    phone.expect_game_in_sight()
+  }
+}
+
+test "each reason for a refusal is in sight on a phone's side" {
+  set_time_limit(120s)
+  phone = each_phone()
+  phone.tab.click("house")
+  for (spot, why) in [("F3", "That's water."), ("D2", "is listed"), ("H2", "can't get there")] {
+    phone.tab.click(plot(spot))
+    expect phone.tab.has_text(css(".note"), why)
+    phone.expect_game_in_sight()
+  }
+}
+
+test "on a phone's side, notices and news cover none of the game" {
+  set_time_limit(120s)
+  phone = each_phone()
+  tab = phone.tab
+  tab.store(:local, save_key, "unreadable")
+  post(tab)
+  expect tab.count(css(".toast")) == 2
+  phone.expect_on_screen(".toasts")
+  toasts = tab.bounding_box(css(".toasts"))
+  for part in tab.bounding_boxes(css(".tools, .board, .stamps, .envelope, .controls")) {
+    expect not part.overlaps(toasts)
+  }
 }
