@@ -63,6 +63,9 @@ These were decided here, where it's silent:
 - In a save that's been edited but can be read, a letter that couldn't have been posted builds
   nothing, the album counts each accident once, and a result with fewer letters than the village
   has blueprints earns no seal. The rest of it is believed.
+- On a phone on its side, the whole map, the envelope, Wait and Post it are in sight together, and
+  the page doesn't scroll. The brief and the stamps scroll by themselves, and notices go over the
+  brief. That layout is for any window from 560 to 960 pixels wide and up to 450 high.
 - The first release let a letter replace an old boat. In a save, that letter now builds nothing, but
   takes as long as it did. So later letters arrive as they did, unless they crossed what it built.
 
@@ -124,6 +127,8 @@ search for a route ends, or never panics.
   damaged or edited save. Two tabs that save within milliseconds can still lose a move.
 - That an unreadable save is told of and kept exactly, whichever move replaces it, and whether or
   not the tab heard of it. Sessions of damage, moves and reloads are drawn at random.
+- That the game stays in sight at 844x390 and 667x375, through all ten villages and with each of the
+  open country's stamps. That's in Chromium with a touch screen emulated, and not on a real phone.
 - That the lowest toll is the rule for ties as it's worded above, and is the route that the first
   release took. Both are compared with slower searches, on random maps.
 - That the first release's saves give the same villages. saves.tests records two of them, every

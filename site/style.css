@@ -25,6 +25,16 @@
 @media (max-width: 820px) { .toasts { --toasts-inset: 42px auto auto 12px } }
 .toast { background: var(--paper); font: 16px/1.3 var(--font-heading) }
 
+/* On a phone's side the brief is short, and what doesn't fit over it has to scroll. The list
+   sets a max-height of its own inline. */
+@media (min-width: 560px) and (max-width: 960px) and (max-height: 450px) {
+  .toasts { --toasts-inset: 0 0 auto auto; width: calc(var(--desk-width) + 14px); max-height: max(6rem, 100dvh - 16rem) !important; padding: 0 6px 6px; overflow-y: auto }
+  .toast { margin: 4px 0 0; gap: 4px; padding: 6px 4px 6px 8px; font-size: 14px; line-height: 1.15 }
+
+  /* Stet's own messages, such as that a move couldn't be saved, would otherwise cover Wait. */
+  #notices { inset: 4px 8px auto auto; width: 16rem }
+}
+
 html, .page { background: var(--desk); color: var(--ink) }
 
 @media (prefers-reduced-motion: reduce) { :root { --step-time: 0s } }

@@ -34,3 +34,25 @@ main {
   .tools { gap: 0 }
   .tools button { width: min(34px, 8.6vw); min-width: 0; padding: 0 }
 }
+
+/* A phone on its side. The page doesn't scroll, and the brief gets the height that the desk leaves. */
+@media (min-width: 560px) and (max-width: 960px) and (max-height: 450px) {
+  .page {
+    --desk-width: max(16rem, 100vw - 16px - (100dvh - 48px) * 936 / 640);
+    display: grid;
+    grid-template: "header brief" 38px "map brief" minmax(0, 1fr) "map desk" auto / minmax(0, 1fr) var(--desk-width);
+    gap: 2px 6px;
+    max-width: none;
+    height: 100dvh;
+    padding: 2px 8px 6px 2px;
+  }
+
+  header { grid-area: header; min-height: 0 }
+  h1 { margin: 0 0 0 10px; font-size: min(20px, 2.5vw) }
+  .tools { gap: 0 }
+  .tools button { width: min(40px, 5vw); min-width: 0; height: 38px; min-height: 0; padding: 0 }
+  main { display: contents }
+  .map { margin: 0; align-self: center }
+  .brief { padding: 4px 0 0 }
+  .desk { gap: 5px }
+}

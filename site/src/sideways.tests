@@ -1,5 +1,5 @@
 // Tests of a phone on its side.
-import test_tabs { BoundingBox, BrowserTab, css, open_blank_tab }
+import test_tabs { BoundingBox, BrowserTab, becomes_true, css, open_blank_tab }
 import ./app
 import ./levels
 import ./page_steps { click_times, open_village, plot, post, promised, save_key }
@@ -65,6 +65,9 @@ test "every village can be played through on a phone's side, with the game alway
   tab = phone.tab
   for level in levels.all[..10] {
     phone.expect_game_in_sight()
+
+    // News of the last village's finds lies over the brief for a few seconds.
+    expect becomes_true(20s, () => tab.count(css(".toast")) == 0)
     tab.click(css(".hint"))
     tab.click(css(".commission li:last-child .wish"))
     expect tab.is_visible(level.hint)
@@ -115,10 +118,10 @@ test "on a phone's side, notices and news cover none of the game" {
   tab = phone.tab
   tab.store(:local, save_key, "unreadable")
   post(tab)
-  expect tab.count(css(".toast")) == 2
-  phone.expect_on_screen(".toasts")
-  toasts = tab.bounding_box(css(".toasts"))
-  for part in tab.bounding_boxes(css(".tools, .board, .stamps, .envelope, .controls")) {
-    expect not part.overlaps(toasts)
+  tab.set_storage_full(true)
+  tab.click("Wait")
+  expect tab.count(css(".toast")) == 2 and tab.has_text(css("#notices"), "couldn't be saved")
+  for notices in [".toasts", "#notices"] {
+    phone.expect_on_screen("{notices}, .tools, .board, .stamps, .envelope, .controls")
   }
 }

@@ -32,3 +32,26 @@ details p { margin-top: 6px; padding: 6px 10px; border-radius: 4px; background: 
   .commission { gap: 5px }
   .commission > p { font-size: 15px }
 }
+
+@media (min-width: 560px) and (max-width: 960px) and (max-height: 450px) {
+  h2 { font-size: 17px }
+
+  /* A shadow shows that there's more below, until the end of the brief scrolls up to cover it. */
+  .commission {
+    align-content: start;
+    gap: 4px;
+    height: 100%;
+    overflow-y: auto;
+    background:
+      linear-gradient(var(--desk) 0 0) bottom / 100% 14px no-repeat local,
+      radial-gradient(farthest-side at bottom, #5b432480, transparent) bottom / 100% 14px no-repeat;
+  }
+
+  .commission > p { font-size: 14px; line-height: 1.2 }
+
+  .thanks { gap: 6px; padding: 10px }
+  .thanks h2 { font-size: 22px }
+  .thanks p { font-size: 15px }
+  .thanks .row { margin: 0; --gap: 6px }
+  .thanks :global(.wax-seal) { width: 52px }
+}

@@ -45,3 +45,16 @@ p { margin: 0 }
   .writing { padding: 0 0 4px; font-size: 32px }
   .outcome :global(.picture) { width: 64px }
 }
+
+@media (min-width: 560px) and (max-width: 960px) and (max-height: 450px) {
+  .envelope { height: 8.5rem; padding: 2px 8px; border-width: 5px }
+  .to { font-size: 14px }
+  .writing { padding: 0 0 2px; font-size: 22px }
+  .outcome { gap: 8px; padding-top: 2px }
+  .outcome :global(.picture) { width: 44px; border-radius: 6px }
+  .arrives, .note, .verdict { font-size: 13px; line-height: 1.2 }
+  .arrives strong { font-size: 18px }
+  .about { font-size: 14px; line-height: 1.2 }
+  .controls { position: static; padding: 0 }
+  .controls button { min-height: 44px }
+}

@@ -31,3 +31,10 @@ button[aria-pressed=true] { background: var(--post-red); color: #fff; rotate: -3
   .stamps { flex-wrap: nowrap; overflow-x: auto; padding: 4px; --stamp: 68px }
   .many button { width: 60px; font-size: 12px }
 }
+
+@media (min-width: 560px) and (max-width: 960px) and (max-height: 450px) {
+  .stamps { flex-wrap: nowrap; gap: 5px; overflow-x: auto; padding: 3px 4px; scrollbar-width: thin }
+  .stamps button { width: 56px; padding: 4px 2px 3px; gap: 0; font-size: 11px }
+  .stamps button :global(.picture) { width: 30px }
+  .stamps button::after { inset: -2px; border-width: 3px }
+}
