@@ -17,11 +17,6 @@ letters for a gold seal. Progress is saved in the browser. "How to play" lists t
 It's written in Stet, as HTML and SVG. Stet's pages are experimental, and this one has only been
 tried in Chromium.
 
-## Open questions for the owner
-
-- Should a first-release save that bridged an old boat keep its bridge? Today the boat comes back,
-  so a letter that crossed there may build nothing, and those after it may meet other weather.
-
 ## The rules
 
 These come from SPEC.md:
@@ -66,8 +61,9 @@ These were decided here, where it's silent:
 - On a phone on its side, the whole map, the envelope, Wait and Post it are in sight together, and
   the page doesn't scroll. The brief and the stamps scroll by themselves, and notices go over the
   brief. That layout is for any window from 560 to 960 pixels wide and up to 450 high.
-- The first release let a letter replace an old boat. In a save, that letter now builds nothing, but
-  takes as long as it did. So later letters arrive as they did, unless they crossed what it built.
+- The first release let a letter replace an old boat. Such a save gets its boat back, and that
+  letter builds nothing, but takes as long as it did. So later letters arrive as they did, unless
+  one crossed what it built. That one may build nothing, and those after it may meet other weather.
 
 ## What's proved
 
