@@ -171,6 +171,16 @@ test "the latest unreadable save is the one that's kept, however many came befor
   }
 }
 
+test "a text that comes back after it was replaced is told of again" {
+  tab = open_with(zebra_save)
+  tab.click("OK")
+  tab.click("Wait")
+  expect notices(tab) == 0
+  tab.store(:local, save_key, zebra_save, is_heard: each(true, false))
+  tab.click("Wait")
+  expect notices(tab) == 1 and tab.stored(:local, unread_key) == zebra_save
+}
+
 test "each open tab is told, and one that was being played keeps its game" {
   tab = open_with(none)
   post(tab)
