@@ -103,8 +103,8 @@ Each of these holds for any map, weather, word and save, provided that the call 
   change neither.
 
 Two things that those proofs rely on are checked as the page is built: that each level lists all of
-its scenery, and that each blueprint has its own plot and starts unbuilt. The compiler also checks that
-only `save.change` and the Mute button write to the browser's storage.
+its scenery, and that each blueprint has its own plot and starts unbuilt. The compiler also checks
+that only `save.change` and the Mute button write to the browser's storage.
 
 ## What's only tested
 
@@ -154,4 +154,5 @@ if it changes a soaking or a level.
 
 The page uses Stet's look, icons, dialogs, toasts and shortcuts. It leaves out extra/undo, whose
 history isn't saved, since here Undo outlasts a reload; extra/zoomable, since the whole map fits a
-phone; and tooltips, since the album's captions have to work by touch.
+phone; extra/tree_view, which draws an outline of rows that fold, where the album needs pictures
+joined by arrows; and tooltips, since the album's captions have to work by touch.

@@ -37,7 +37,7 @@ view Tree(word: Word, edit picked: Word) {
 
   <Entry word={word} is_picked={word == @picked} on.pick={@picked = word}/>
   if not @branches.is_empty() {
-    <ul class="branches" class.forked={@branches.size > 1}>
+    <ul class.forked={@branches.size > 1}>
       for child in @branches {
         <li>
           <span class="arrow" role="img" aria-label="{@name} soaks into">
