@@ -40,8 +40,10 @@ These were decided here, where it's silent:
   scenery, which includes the boats.
 - On a river you can only order what belongs in water, but whatever arrives there is built.
 - Every arrow in the album is a real soaking, and every real soaking has an arrow. So RIDE, which
-  two words lead to, is drawn twice. A screen reader hears "team soaks into" for an arrow, or "The
-  4-letter word soaks into" until that word has been found.
+  two words lead to, is drawn twice. An arrow is blue or purple if only that shower does the
+  soaking, and grey if either does. A screen reader hears "In a blue shower, steam soaks into", with
+  "the 5-letter word" in place of a word that hasn't been found.
+- The dotted route shows across the clouds. Tiles and blueprints still stand on top of it.
 - Waiting and Undo are free. Undo leaves the album and the seals as they are. There's no Redo, so
   holding U takes back only one letter.
 - Start over and Play it again can't be undone, so they ask first.
@@ -64,6 +66,45 @@ These were decided here, where it's silent:
 - The first release let a letter replace an old boat. Such a save gets its boat back, and that
   letter builds nothing, but takes as long as it did. So later letters arrive as they did, unless
   one crossed what it built. That one may build nothing, and those after it may meet other weather.
+
+### Villages that players make
+
+These come from the ticket that added them:
+
+- A village has a title of up to 40 characters, exactly one post office, at most one shower to a
+  row, any of the 20 stamps, and up to 8 blueprints. Bridges and boats stand on rivers, and all else
+  on grass. A blueprint's word is in the maker's album, unless it came with a copy, and it has its
+  own plot, without scenery, the post office or that very tile. An edit that breaks these is
+  refused with the reason, and so is playing without a title, a stamp and a blueprint.
+- Every rule above holds in these villages. They have no hint.
+- Changing the map, showers, stock or blueprints clears the village's letters and seal, and asks
+  first if it has either. Changing the title clears nothing.
+- Copy link needs a finish in at most 30 letters. The gold seal is for the maker's fewest. A link
+  has at most 2,000 characters, and opens as exactly the village that its maker finished.
+- Every village that opens from a link can be finished within its gold seal. A link that's damaged,
+  breaks a limit or doesn't show that is refused with a notice, and the save is untouched.
+- Opening a link adds its village, or resumes it. A received village can be copied, but not edited.
+- A browser keeps 30, and drops none to make room. Deleting one asks first. Making, receiving or
+  deleting a village never changes another, its progress, its seal or the album.
+
+These were decided here:
+
+- A character is what a reader sees as one, so a flag or a family emoji counts once. So that it fits
+  a link, a title also has at most 400 code points, which 40 of the longest emoji just reach. One
+  that's all spaces counts as no title.
+- Painting replaces what's on a plot. Grass and River leave it bare, and Post office moves the one
+  that there is. A bridge or a boat needs the river to be there first.
+- An edit that changes nothing clears nothing. A blueprint that came with a copy can't be put back
+  once it's removed, unless its word is in the album.
+- A maker's first finish earns gold, even in over 30 letters, and a finish in fewer lowers the
+  number. Finishing again in as many or more leaves the link as it was.
+- A link holds the maker's letters, which is how it shows that the village can be finished, and its
+  gold seal is for as many as it holds. The page never shows them, but they aren't encrypted.
+- The village comes after the link's `#`, which a browser doesn't send to a server. The page takes
+  it off the address once it's been opened or refused.
+- Whether a village is being edited is saved, as the choice of village is. So a reload comes back
+  to it, and every tab shows the same. In a tab that has missed another tab's move, an edit and
+  Delete do nothing but catch up, and say so.
 
 ## What's proved
 
