@@ -95,20 +95,40 @@ test "every arrow is a soaking, and every soaking has an arrow, with no scrollin
   }
 }
 
+test "five arrows are blue, five are purple, and the rest are grey" {
+  set_time_limit(120s)
+  tab = open_album(if each(true, false) { accidents } else { [] })
+  expect drawn_arrows(tab, "dialog .arrow.from-west").sorted()
+    == ["BOAT to OAT", "BRIDGE to RIDGE", "BROOK to ROOK", "PINE to PIE", "STEAM to TEAM"]
+  expect drawn_arrows(tab, "dialog .arrow.from-east").sorted()
+    == ["BOAT to BOA", "BRIDGE to BRIDE", "BROOK to BOOK", "PINE to PIN", "STEAM to STEM"]
+  expect tab.count(css("dialog .arrow:not(.from-west, .from-east)")) == 22
+}
+
 test "a screen reader hears each soaking as the word, the arrow and then what it makes" {
   tab = open_album(accidents)
   for from in Word.all {
-    arrow = "[role=img][aria-label='{from.name} soaks into']"
+    arrow = "[role=img][aria-label$=' shower, {from.name} soaks into']"
     heard = tab.texts(css("{arrow} + .entry")).map(to => "{capitals(from)} to {to}")
     expect heard.sorted() == real_soakings().filter(pair => pair.starts_with("{capitals(from)} "))
   }
+}
+
+test "a screen reader hears which shower does each soaking" {
+  tab = open_album(accidents)
+  expect tab.texts(css("[aria-label^='In a blue shower,'] + .entry"))
+    == ["RIDGE", "TEAM", "PIE", "ROOK", "OAT"]
+  expect tab.texts(css("[aria-label^='In a purple shower,'] + .entry"))
+    == ["BRIDE", "STEM", "PIN", "BOOK", "BOA"]
+  expect tab.count(css("[aria-label^='In any shower,'] + .entry")) == 22
 }
 
 test "in a new game the accidents are silhouettes, which neither a word nor an arrow names" {
   tab = open_album([])
   expect tab.has_text(css(".intro"), "found 0 of the 30 tiles")
   (_, some(album)) = tab.screen().cut_text("(dialog: Album)") else panic("the album is open")
-  expect album.contains("(stream soaks into)") and album.contains("(The 5-letter word soaks into)")
+  expect album.contains("(In any shower, stream soaks into)")
+  expect album.contains("(In a blue shower, the 5-letter word soaks into)")
   said = album.lower_ascii().bytes.map(byte => if byte is 'a'..='z' { byte } else { ' ' })
   for word in accidents {
     expect not said.contains(" {word.name} ")

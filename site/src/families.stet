@@ -11,6 +11,17 @@ fn winds_between(parent: Word, child: Word) -> List<Wind> {
   Wind.all.filter(wind => parent.smudge(wind)?.word == child)
 }
 
+// The wind of the showers that soak one word into the other, or none if either kind does.
+pub fn only_wind(parent: Word, child: Word) -> Wind? {
+  if winds_between(parent, child) is [wind] { wind } else { none }
+}
+
+pub table shower_name(only_wind: Wind?) -> Str {
+  some(:west) => "a blue shower"
+  some(:east) => "a purple shower"
+  none        => "any shower"
+}
+
 // How to get a word. It doesn't name a parent that the player hasn't found yet.
 pub fn recipe(word: Word, is_known: fn(Word) -> Bool) -> Text {
   if word.is_stocked { return "This one can be ordered." }
@@ -18,13 +29,7 @@ pub fn recipe(word: Word, is_known: fn(Word) -> Bool) -> Text {
   parent =
     parents.first_where(is_known) else return "It comes from a word that you haven't found yet."
 
-  shower = match winds_between(parent, word) {
-    [:west] => "a blue shower"
-    [:east] => "a purple shower"
-    else => "any shower"
-  }
-
-  "Soak {capitals(parent)} in {shower}."
+  "Soak {capitals(parent)} in {shower_name(only_wind(parent, word))}."
 }
 
 expect children(:stream) == [:steam] and children(:steam) == [:team, :stem]

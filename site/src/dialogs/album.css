@@ -5,8 +5,13 @@ li { display: flex; align-items: center; gap: 3px; margin: 0 }
 
 .families { display: flex; flex-wrap: wrap; gap: 8px; padding-bottom: 12px; container-type: inline-size }
 .family { flex: auto; justify-content: center; padding: 6px; border-radius: 4px; background: var(--paper); box-shadow: var(--lift) }
-.arrow { display: flex; color: var(--west-rain) }
+.arrow { display: flex; color: #858585 }
+.arrow.from-west { color: var(--west-rain) }
+.arrow.from-east { color: var(--east-rain) }
 .arrow :global(svg) { width: 14px; height: 14px }
+
+/* A thin line has too little colour to tell blue from purple. */
+.arrow:is(.from-west, .from-east) :global(svg) { stroke-width: 4.5 }
 
 /* There are two winds, so a fork has two branches. Their arrows fan out from the word between. */
 .forked > :first-child > .arrow { translate: 0 20px; rotate: -35deg }

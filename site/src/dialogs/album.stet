@@ -13,7 +13,7 @@ pub view Album() {
 
   <p class="intro">
     "You've found {play.shown.accidents_found()} of the {accident_count} tiles that can only be had by accident. "
-    "Each arrow is a soaking."
+    "Each arrow is a soaking. It's blue or purple if only that shower does it, and grey if either does."
   </p>
   <ul class="families">
     for word in Word.all if word.is_stocked {
@@ -32,15 +32,22 @@ view Tree(word: Word, edit picked: Word) {
   live name = if play.shown.knows(word) {
     "{word.name}"
   } else {
-    "The {word.name.size}-letter word"
+    "the {word.name.size}-letter word"
   }
 
   <Entry word={word} is_picked={word == @picked} on.pick={@picked = word}/>
   if not @branches.is_empty() {
     <ul class.forked={@branches.size > 1}>
       for child in @branches {
+        wind = families.only_wind(word, child)
         <li>
-          <span class="arrow" role="img" aria-label="{@name} soaks into">
+          <span
+            class="arrow"
+            class.from-west={wind == :west}
+            class.from-east={wind == :east}
+            role="img"
+            aria-label="In {families.shower_name(wind)}, {@name} soaks into"
+          >
             <Icon name={icons.arrow_right}/>
           </span>
           <Tree word={child} picked={edit @picked}/>
