@@ -61,6 +61,18 @@ test "the rain, the preview, the plans and the tiles are drawn on their own plot
   expect plots_under(tab, ".from-east .shade") == "B4 C4"
 }
 
+test "the dotted route is drawn over the clouds between B3 and B2" {
+  tab = open_tab("/")
+  open_village(tab, "10. The edge of the world")
+  tab.click(plot("E2"))
+  on_top = css("g:has(.cloud) ~ .trail-over-clouds[clip-path='url(#cloud-strips)']")
+  expect tab.attribute(on_top, "points")
+    == "150,450 150,350 150,250 150,150 250,150 350,150 450,150"
+
+  // Row 3's clouds reach from 178 down to 218.
+  expect tab.count(css("#cloud-strips rect[y='174'][height='46'][width='900']")) == 1
+}
+
 // A tile's attributes could name one word while its picture shows another, so this goes by the
 // outline of the ridge's peaks.
 test "the picture that's previewed is the one that's built, and is on the village's postcard" {

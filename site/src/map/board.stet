@@ -5,7 +5,7 @@ import ../grid { Plot, Side, address, beside, plot_count }
 import ../land { Land }
 import ../play
 import ../route
-import ./forecast { Forecast, Trail }
+import ./forecast { Forecast, Trail, TrailOverClouds }
 import ./landscape { Ground, Tiles, view_box }
 import ./plans { Plans }
 import ./sky { Sky }
@@ -28,6 +28,9 @@ pub view Board() {
       if play.trip is some(trip) { <Walkers trip={trip}/> }
       <Tiles land={@land} are_covered={true}/>
       <Sky showers={play.game.showers} time={play.time}/>
+      if play.delivery is some(delivery) {
+        <TrailOverClouds delivery={delivery} showers={play.game.showers}/>
+      }
       <Plans wishes={@wishes} land={@land}/>
       if play.trip is some(trip) {
         <CarriedWord trip={trip}/>

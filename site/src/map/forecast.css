@@ -1,4 +1,4 @@
-.trail { fill: none; stroke: var(--post-red); stroke-width: 7; stroke-dasharray: 0 14.3; stroke-linecap: round; stroke-linejoin: round }
+.trail, .trail-over-clouds { fill: none; stroke: var(--post-red); stroke-width: 7; stroke-dasharray: 0 14.3; stroke-linecap: round; stroke-linejoin: round }
 .paper { fill: #fffaf0; stroke: var(--post-red); stroke-width: 3.5 }
 
 text { font: 700 19px var(--font-typed); text-anchor: middle }

@@ -1,15 +1,27 @@
 // The preview on the map: the route, where the letter will be soaked, and what will be built.
 import ../art/tile { Vignette }
 import ../delivery { Delivery }
-import ../grid { address }
+import ../grid { address, row }
+import ../weather { Shower }
 import ../wording { capitals, lost_character }
 import ../words { Word }
 import ./joins { middle_x, middle_y, place }
 
-pub view Trail(delivery: Delivery) {
-  live points = delivery.stops.map(stop => "{middle_x(stop.plot)},{middle_y(stop.plot)}")
+pub view Trail(delivery: Delivery) { <polyline class="trail" points={points(delivery)}/> }
 
-  <polyline class="trail" points={@points.join(" ")}/>
+// The trail runs under the tiles and the carrier, and so under the clouds too. This draws it again
+// on top, along the strips of sky that the clouds drift in.
+pub view TrailOverClouds(delivery: Delivery, showers: [Shower]) {
+  <clipPath id="cloud-strips">
+    for i, shower in showers key i {
+      <rect y={row(shower.start) * 100 - 26} width="900" height="46"/>
+    }
+  </clipPath>
+  <polyline class="trail-over-clouds" points={points(delivery)} clip-path="url(#cloud-strips)"/>
+}
+
+fn points(delivery: Delivery) -> Text {
+  delivery.stops.map(stop => "{middle_x(stop.plot)},{middle_y(stop.plot)}").join(" ")
 }
 
 pub view Forecast(delivery: Delivery) {
