@@ -1,0 +1,31 @@
+// Villages that several files' tests make.
+import ./design { Design, Edit, edited }
+import ./grid { plot_at }
+import ./level { Wish }
+import ./weather { Shower }
+import ./words { Wind, Word }
+
+pub fn shower(start: Str, length: Int, wind: Wind) -> Shower {
+  Shower { start: plot_at(start), length, wind }
+}
+
+pub fn wish(word: Word, address: Str) -> Wish { Wish { word, plot: plot_at(address) } }
+
+pub fn last_orders_edits() -> List<Edit> {
+  [
+    :paint(plot_at("C4"), :lane),
+    :paint(plot_at("D4"), :lane),
+    :add_shower(shower("A4", 1, :west)),
+    :toggle_stamp(:stable),
+    :add_wish(wish(:ale, "E4")),
+    :add_wish(wish(:table, "C3")),
+  ]
+}
+
+pub fn after_edits(start: Design, edits: [Edit]) -> Design {
+  var current = start
+  for change in edits { current = edited(current, change, Word.all) }
+  current
+}
+
+pub fn last_orders() -> Design { after_edits(design.blank(), last_orders_edits()) }
