@@ -22,7 +22,8 @@ test "every commission can be played through to a gold seal, one after another" 
   for index, level in levels.all[..10] {
     expect tab.texts(css(".commission h2")) == ["{index + 1}. {level.title}"]
     solve(tab, level.id)
-    expect tab.is_visible("Built with {level.par} letters, which earns the gold seal.")
+    par = level.par else panic("each of the ten has a gold seal")
+    expect tab.is_visible("Built with {par} letters, which earns the gold seal.")
     expect tab.count(css(".plan")) == 0
     tab.click(css(".thanks .primary"))
   }

@@ -7,17 +7,18 @@ import ./words { Word }
 
 pub data Wish { word: Word, plot: Plot }
 
-// `par` is how many letters the gold seal allows. Saved games are filed under `id`.
+// `par` is how many letters the gold seal allows, which a player's own village doesn't say until
+// they've finished it. Saved games are filed under `id`.
 pub data Level {
   id: Text,
   title: Text,
   brief: Text,
-  hint: Text,
+  hint: Text?,
   land: Land,
   showers: List<Shower>,
   stock: List<Word>,
   wishes: List<Wish>,
-  par: Int,
+  par: Int?,
 } where land.is_scenery_listed() and are_all_to_do(wishes, land)
 
 // Each wish has a plot of its own, where it isn't met to begin with.

@@ -25,7 +25,7 @@ pub fn named(id: Str) -> Level { all.first_where(level => level.id == id) else f
 pub fn after(id: Str) -> Level? { all.get((try all.find_where(level => level.id == id)) + 1) }
 
 pub fn heading(level: Level) -> Text {
-  index = all.find_where(other => other.id == level.id) else panic("every level is listed")
+  index = all.find_where(other => other.id == level.id) else return level.title
   if level.is_free_play() { level.title } else { "{index + 1}. {level.title}" }
 }
 
@@ -253,5 +253,5 @@ const open_country = Level {
   showers: [shower("B2", 3, :west), shower("G5", 3, :east)],
   stock: Word.all.filter(word => word.is_stocked),
   wishes: [],
-  par: 0,
+  par: none,
 }

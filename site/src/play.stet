@@ -3,7 +3,6 @@ import widgets/toasts
 import ./delivery { Delivery }
 import ./grid { Plot, plot_at }
 import ./journal { Pause }
-import ./levels
 import ./progress { Progress }
 import ./save
 import ./sound
@@ -19,7 +18,7 @@ pub var trip: Trip? = none
 
 // Until a trip ends, the page shows things as they were when the letter was posted.
 pub live shown = if @trip is some(trip) { trip.before } else { save.progress }
-pub live level = levels.named(@shown.level_id)
+pub live level = @shown.level()
 pub live journal = @shown.journal(@level)
 pub live game = @journal.replay(@level)
 pub live time = @game.time + (@trip?.heading else 0)
@@ -65,7 +64,7 @@ fn pause(kind: Pause) {
 // `seen` is the save that was showing when the player asked.
 pub fn start_over(seen: Progress) {
   if @is_busy { return }
-  current = levels.named(seen.level_id)
+  current = seen.level()
   if save.change(saved => saved.start_over_as_seen(seen, current)) { clear_desk() }
 }
 

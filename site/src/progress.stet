@@ -1,10 +1,14 @@
-// All that's saved: each level's journal, the best results, and the album.
+// All that's saved: each level's journal, the best results, the album, and the villages that the
+// player has made or been sent.
 import json { Json }
 import ./delivery { Delivery }
+import ./design { Design, Edit, Fault }
 import ./game { Game, is_delivered }
 import ./grid { Plot }
 import ./journal { Change, Journal, Letter, Pause, is_added, is_changed }
 import ./level { Level }
+import ./levels
+import ./village { TitleFault, Village, title_fault }
 import ./words { Word }
 
 // The fields that the claims are about are private, so the page can't go round the functions here.
@@ -13,6 +17,9 @@ pub type Progress {
   journals: Map<Text, Journal> = Map(),
   fewest_letters: Map<Text, Int> = Map(),
   accidents: List<Word> = [],
+  pub readonly kept: Map<Text, Village> = Map(),
+  last_kept_number: Int = 0,
+  pub is_editing: Bool = false,
 }
 
 pub Progress is Json
@@ -28,7 +35,16 @@ pub fn Progress.new() -> Progress {
 pub type Seal = red | gold
 
 pub fn seal_for(level: Level, letters: Int) -> Seal {
-  if letters <= level.par { :gold } else { :red }
+  if level.par is some(par) and letters > par { :red } else { :gold }
+}
+
+// The level that's being played. A draft that isn't ready for that gives way to the first.
+pub fn Progress.level(self) -> Level {
+  if @kept.get(@level_id) is some(village) and village.is_playable() {
+    village.level(@level_id)
+  } else {
+    levels.named(@level_id)
+  }
 }
 
 pub fn Progress.journal(self, level: Level) -> Journal { @journals.get(level.id) else Journal {} }
@@ -99,11 +115,12 @@ pub fn Progress.post_as_seen(
   claim @seal(level)
     == if result is none or not level.is_finished(@game(level).land) {
       old @seal(level)
-    } else if @game(level).letters_sent <= level.par or old @seal(level) == :gold {
-      some(Seal.gold)
-    } else {
-      some(Seal.red)
-    }
+    } else if (if level.par is some(par) { @game(level).letters_sent <= par })
+        or old @seal(level) == :gold {
+          some(Seal.gold)
+        } else {
+          some(Seal.red)
+        }
 
   if self != seen { return none }
   var game = @game(level)
@@ -122,11 +139,18 @@ pub fn Progress.post_as_seen(
 }
 
 spec fn keeps_other_levels(before: Progress, level: Level, after: Progress) -> Bool {
-  after.level_id == before.level_id and every id: Text {
-    id == level.id
-      or (after.journals.get(id) == before.journals.get(id)
-        and after.fewest_letters.get(id) == before.fewest_letters.get(id))
-  }
+  after.level_id == before.level_id and keeps_all_but(before, level.id, after)
+}
+
+// Every other village is as it was, with its letters and its best result.
+spec fn keeps_all_but(before: Progress, changed: Str, after: Progress) -> Bool {
+  every id: Text { id == changed or keeps_village(before, id, after) }
+}
+
+spec fn keeps_village(before: Progress, id: Str, after: Progress) -> Bool {
+  after.kept.get(id) == before.kept.get(id)
+    and after.journals.get(id) == before.journals.get(id)
+    and after.fewest_letters.get(id) == before.fewest_letters.get(id)
 }
 
 // Returns the letter that was taken back. Like a preview, it has to be the one that the player saw.
@@ -177,6 +201,7 @@ spec fn changes_only_journal(
   is_changed(before.journal(level), change, after.journal(level))
     and keeps_other_levels(before, level, after)
     and after.accidents == before.accidents
+    and identical(after.kept, before.kept)
     and identical(after.fewest_letters, before.fewest_letters)
 }
 
@@ -215,4 +240,128 @@ fn posted_and_undone(
   seen = copy progress
   _ = progress.undo_as_seen(seen, level)
   progress
+}
+
+pub const max_kept = 30
+
+pub fn Progress.has_room(self) -> Bool { @kept.size < max_kept }
+
+// Starts a draft, and goes to edit it. Returns false if there's no room.
+pub fn Progress.make(edit self, title: Str, start: Design) -> Bool {
+  claim result == (old @kept.size < 30)
+  claim result or identical(self, old self)
+  claim not result or gains_village(old self, Village { title, design: start }, self)
+
+  if not @has_room() { return false }
+  @keep(Village { title, design: start })
+  @is_editing = true
+  true
+}
+
+// An id is never used twice, so a tab that missed a deletion can't mistake one village for another.
+fn Progress.keep(edit self, village: Village) {
+  claim gains_village(old self, village, self)
+
+  var number = @last_kept_number + 1
+  while @is_in_use("kept-{number}") { number += 1 }
+  @last_kept_number = number
+  @level_id = "kept-{number}"
+  @kept[@level_id] = village
+}
+
+// An older release that saves drops the kept villages and their count, but not their letters.
+fn Progress.is_in_use(self, id: Str) -> Bool {
+  @kept.has(id) or @journals.has(id) or @fewest_letters.has(id)
+}
+
+// The player is in the new village, which is unplayed, and nothing that they had has changed.
+spec fn gains_village(before: Progress, village: Village, after: Progress) -> Bool {
+  after.kept.get(after.level_id) == village
+    and after.kept.size == before.kept.size + 1
+    and not before.is_in_use(after.level_id)
+    and not after.journals.has(after.level_id)
+    and not after.fewest_letters.has(after.level_id)
+    and keeps_all_but(before, after.level_id, after)
+    and after.accidents == before.accidents
+}
+
+// The village that the player is in, if it's one that they made.
+pub fn Progress.own_village(self) -> Village? {
+  village = try @kept.get(@level_id)
+  if village.is_received { none } else { village }
+}
+
+pub fn Progress.retitle(edit self, id: Str, title: Str) fails TitleFault {
+  claim fails == (title_fault(title) is not none)
+  claim identical(self, Progress { ..old self, kept: @kept }) and keeps_all_but(old self, id, self)
+  claim @kept.get(id)
+    == if succeeds and old @kept.get(id) is some(village) and not village.is_received {
+      some(Village { ..village, title })
+    } else {
+      old @kept.get(id)
+    }
+
+  if title_fault(title) is some(fault) { fail fault }
+  if edit @kept.get(id) is some(village) and not village.is_received { village.title = title }
+}
+
+pub fn Progress.album(self) -> List<Word> {
+  claim every word in result { @knows(word) }
+
+  Word.all.filter(word => @knows(word))
+}
+
+// Whether the village that the player is in has letters or a seal.
+pub fn Progress.has_work(self) -> Bool {
+  (@journals.get(@level_id)?.letters.size else 0) > 0 or @fewest_letters.has(@level_id)
+}
+
+pub type Revision = changed | unchanged | would_clear | out_of_date
+
+// Edits the player's own village, which then has to be finished again. Unless `may_clear`, that
+// isn't done if it has letters or a seal.
+pub fn Progress.revise_as_seen(edit self, seen: Progress, change: Edit, may_clear: Bool) -> Revision
+    fails Fault {
+  claim (succeeds and result == :changed) or identical(self, old self)
+  claim may_clear or not old @has_work() or identical(self, old self)
+  claim old self == seen or (succeeds and result == :out_of_date)
+  claim keeps_all_but(old self, @level_id, self) and @level_id == old @level_id
+  claim @accidents == old @accidents
+  claim if succeeds and result == :changed {
+    old @kept.get(@level_id) is some(before)
+      and not before.is_received
+      and design.edited(before.design, change, old @album()) returns next
+      and next != before.design
+      and @kept.get(@level_id) == Village { title: before.title, design: next }
+      and not @journals.has(@level_id)
+      and not @fewest_letters.has(@level_id)
+  }
+
+  if self != seen { return :out_of_date }
+  village = @own_village() else return :unchanged
+  next = design.edited(village.design, change, @album())
+  if next == village.design { return :unchanged }
+  if @has_work() and not may_clear { return :would_clear }
+  id = copy @level_id
+  @kept[id] = Village { title: village.title, design: next }
+  @forget_play(id)
+  :changed
+}
+
+fn Progress.forget_play(edit self, id: Str) {
+  _ = @journals.swap_remove(id)
+  _ = @fewest_letters.swap_remove(id)
+}
+
+// Returns false, and deletes nothing, if the save isn't the one that the player was asked about.
+pub fn Progress.delete_as_seen(edit self, seen: Progress, id: Str) -> Bool {
+  claim result == (old self == seen and old @kept.has(id))
+  claim result or identical(self, old self)
+  claim not result or not @is_in_use(id)
+  claim keeps_all_but(old self, id, self) and @accidents == old @accidents
+
+  if self != seen or not @kept.has(id) { return false }
+  @kept.retain((other, _) => other != id)
+  @forget_play(id)
+  true
 }

@@ -70,7 +70,7 @@ test "every village can be played through on a phone's side, with the game alway
     expect becomes_true(20s, () => tab.count(css(".toast")) == 0)
     tab.click(css(".hint"))
     tab.click(css(".commission li:last-child .wish"))
-    expect tab.is_visible(level.hint)
+    expect tab.is_visible(level.hint else panic("each of the ten has a hint"))
     phone.expect_game_in_sight()
     for move in solutions.moves(level.id) {
       for _ in 0..move.waits { tab.press("w") }

@@ -8,6 +8,7 @@ ul { display: flex; flex-wrap: wrap; gap: 5px; list-style: none }
 .wish { display: flex; align-items: center; gap: 5px; padding: 4px 8px; border-radius: 3px; background: var(--blueprint); color: #fff; font: 14px/1.3 var(--font-typed); text-transform: uppercase }
 .wish.met { background: #3e7c55; opacity: 1 }
 
+.tally { font-size: 14px; color: var(--faded-ink) }
 details { margin: 0; padding: 0; border: 0; background: none; font-size: 14px; color: var(--faded-ink) }
 summary { display: flex; justify-content: space-between; min-height: 0; padding: 0; font-weight: 400; list-style: none; color: inherit }
 summary::before, summary::after { display: none }

@@ -17,22 +17,26 @@ pub view Commission() {
         for wish in play.level.wishes key wish.plot { <WishItem wish={wish}/> }
       </ul>
     }
-    <details>
-      <summary>
-        <span class="tally">{@tally}</span>
-        <span class="hint">"Hint"</span>
-      </summary>
-      <p>{play.level.hint}</p>
-    </details>
+    if play.level.hint is some(hint) {
+      <details>
+        <summary>
+          <span class="tally">{@tally}</span>
+          <span class="hint">"Hint"</span>
+        </summary>
+        <p>{hint}</p>
+      </details>
+    } else {
+      <div class="tally">{@tally}</div>
+    }
   </section>
 }
 
 live sent = play.game.letters_sent.with_noun("letter", "letters")
 
-live tally = if play.level.is_free_play() {
-  "{@sent} sent"
+live tally = if play.level.par is some(par) {
+  "{@sent} sent · gold seal for {par}"
 } else {
-  "{@sent} sent · gold seal for {play.level.par}"
+  "{@sent} sent"
 }
 
 view WishItem(wish: Wish) {
@@ -62,9 +66,10 @@ pub view Thanks() {
     <WaxSeal seal={@seal}/>
     <h2>"All as planned!"</h2>
     <p>
-      match @seal {
-        :gold => "Built with {@sent}, which earns the gold seal."
-        :red => "Built with {@sent}. It can be done with {play.level.par}, for the gold seal."
+      if @seal == :red and play.level.par is some(par) {
+        "Built with {@sent}. It can be done with {par}, for the gold seal."
+      } else {
+        "Built with {@sent}, which earns the gold seal."
       }
     </p>
     <div class="row">

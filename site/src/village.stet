@@ -1,0 +1,50 @@
+// A village that a player has made, or has been sent.
+import unicode
+import ./design { Design }
+import ./level { Level }
+
+pub data Village { title: Text, design: Design, is_received: Bool = false }
+
+pub const max_title_characters = 40
+
+// One character can be any number of code points, and the title has to fit in a link. The longest
+// emoji have ten.
+pub const max_title_code_points = max_title_characters * 10
+
+pub table TitleFault | reason: Str {
+  too_long           | "A title can have at most 40 characters."
+  too_many_marks     | "That title has too many accents and marks to fit in a link."
+}
+
+pub fn title_fault(title: Str) -> TitleFault? {
+  claim (result is none) == (unicode.grapheme_count(title) <= 40 and title.char_count() <= 400)
+
+  if unicode.grapheme_count(title) > max_title_characters { return :too_long }
+  if title.char_count() > max_title_code_points { return :too_many_marks }
+  none
+}
+
+pub fn Village.has_title(self) -> Bool { not unicode.trim(@title).is_empty() }
+
+pub fn Village.is_playable(self) -> Bool {
+  @has_title() and not @design.stock.is_empty() and not @design.wishes.is_empty()
+}
+
+// The village as it's played, with its progress filed under `id`.
+pub fn Village.level(self, id: Str) -> Level {
+  claim result.id == id and result.title == @title and result.hint is none
+  claim result.land == @design.land() and result.showers == @design.showers
+  claim result.stock == @design.stock and result.wishes == @design.wishes
+
+  Level {
+    id,
+    title: @title,
+    brief: if @is_received { "This village came by post." } else { "You made this village." },
+    hint: none,
+    land: @design.land(),
+    showers: @design.showers,
+    stock: @design.stock,
+    wishes: @design.wishes,
+    par: none,
+  }
+}
