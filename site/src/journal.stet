@@ -80,6 +80,50 @@ fn resent(level: Level, take game: Game, word: Word, plot: Plot) -> Game {
   game
 }
 
+// A player who starts afresh, and waits as each letter says, finds that it can be posted. After the
+// last, the village is finished, and has counted just these letters.
+pub spec fn solves(level: Level, letters: [Letter]) -> Bool {
+  are_all_posted(level, letters)
+    and after_letters(level, letters) is some(game)
+    and level.is_finished(game.land)
+    and game.letters_sent == letters.size
+}
+
+spec fn are_all_posted(level: Level, letters: [Letter]) -> Bool {
+  last = letters.last() else return true
+  earlier = letters[..letters.size - 1]
+  are_all_posted(level, earlier)
+    and after_letters(level, earlier) is some(game)
+    and can_post(level, waited(game, last.waits), last)
+}
+
+// This is just when `Progress.post_as_seen` sends a letter.
+spec fn can_post(level: Level, game: Game, letter: Letter) -> Bool {
+  level.can_order(game.land, letter.word) and game.preview(letter.word, letter.plot) is :accepted(_)
+}
+
+// A replay passes over a letter that couldn't have been posted, but this doesn't.
+pub fn is_solution(level: Level, letters: [Letter]) -> Bool {
+  claim not result or solves(level, letters)
+
+  var game = level.start()
+  for at, letter in letters {
+    invariant after_letters(level, letters[..at]) == game and game.letters_sent == at
+    invariant are_all_posted(level, letters[..at])
+
+    game.wait(letter.waits)
+    if not level.can_order(game.land, letter.word) { return false }
+    if not game.post(letter.word, letter.plot) { return false }
+  }
+
+  level.is_finished(game.land)
+}
+
+// The weather repeats after a lap of the map, so whole laps of waiting change nothing.
+pub fn without_laps(letters: [Letter]) -> List<Letter> {
+  letters.map(letter => Letter { ..letter, waits: letter.waits % columns })
+}
+
 pub fn Journal.add(edit self, word: Word, plot: Plot) {
   claim is_added(old self, word, plot, self)
 

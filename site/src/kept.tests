@@ -5,7 +5,7 @@ import ./grid { plot_at }
 import ./levels
 import ./progress { Progress }
 import ./samples { last_orders, shower, wish }
-import ./saved_steps { finish_in_three, made, revise, send }
+import ./saved_steps { finish_in_three, finish_in_two, made, revise, send, start_over }
 import ./village { title_fault }
 
 test "a made village is played under its own id, with no hint" {
@@ -15,6 +15,39 @@ test "a made village is played under its own id, with no hint" {
   finish_in_three(edit progress)
   expect progress.seal(progress.level()) == :gold and progress.accidents_found() == 2
   expect json.decode<Progress>(json.encode(progress)) == progress
+}
+
+test "the gold seal is for the maker's fewest letters" {
+  var progress = made("Last orders", last_orders())
+  expect progress.level().par is none
+  finish_in_three(edit progress)
+  expect progress.level().par == 3
+  start_over(edit progress)
+  finish_in_two(edit progress)
+  expect progress.level().par == 2
+  best = copy progress.kept
+
+  // This takes two letters as well, in the other order.
+  start_over(edit progress)
+  send(edit progress, 1, :stable, "C3")
+  send(edit progress, 7, :stable, "E4")
+  expect progress.level().is_finished(progress.game(progress.level()).land)
+    and progress.kept == best
+  start_over(edit progress)
+  finish_in_three(edit progress)
+  expect progress.kept == best and progress.seal(progress.level()) == :gold
+  expect revise(edit progress, :paint(0, :pine)) == :changed and progress.level().par is none
+}
+
+test "a finish from before an edit doesn't count for the edited village" {
+  var progress = made("Last orders", last_orders())
+  send(edit progress, 1, :stable, "E4")
+  for _ in 0..6 { progress.pause(progress.level(), :wait) }
+  seen = copy progress
+  expect revise(edit progress, :paint(0, :pine)) == :changed
+  edited = copy progress
+  expect progress.post_as_seen(seen, seen.level(), :stable, plot_at("C3")) is none
+  expect progress == edited
 }
 
 test "a draft can't be played without a title, a stamp and a blueprint" {
@@ -60,7 +93,7 @@ test "an edit has to be allowed if there's only a letter, or only a seal, but no
     send(edit progress, 0, :stable, "E4")
   } else {
     finish_in_three(edit progress)
-    saved_steps.start_over(edit progress)
+    start_over(edit progress)
   }
 
   expect revise(edit progress, :paint(0, :bush), may_clear: false) == :would_clear

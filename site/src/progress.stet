@@ -8,7 +8,7 @@ import ./grid { Plot }
 import ./journal { Change, Journal, Letter, Pause, is_added, is_changed }
 import ./level { Level }
 import ./levels
-import ./village { TitleFault, Village, title_fault }
+import ./village { TitleFault, Village, is_same_or_bettered, title_fault }
 import ./words { Word }
 
 // The fields that the claims are about are private, so the page can't go round the functions here.
@@ -105,6 +105,11 @@ pub fn Progress.post_as_seen(
 
   claim if result is not none { is_added(seen.journal(level), word, plot, @journal(level)) }
   claim keeps_other_levels(old self, level, self)
+  claim if old @kept.get(level.id) is some(village) {
+    @kept.get(level.id) is some(now) and is_same_or_bettered(village, now)
+  } else {
+    not @kept.has(level.id)
+  }
 
   // The album gains the word that was built, and no other.
   claim every other: Word {
@@ -133,6 +138,8 @@ pub fn Progress.post_as_seen(
   if not @knows(delivery.arrives()) { @accidents.push(delivery.arrives()) }
   if level.is_finished(game.land) {
     @fewest_letters[level.id] = min(@best(level) else game.letters_sent, game.letters_sent)
+    letters = copy @journal(level).letters
+    if edit @kept.get(level.id) is some(village) { village.record(letters) }
   }
 
   delivery

@@ -34,3 +34,8 @@ pub fn finish_in_three(edit progress: Progress) {
   send(edit progress, 7, :stable, "E4")
   send(edit progress, 6, :stable, "C3")
 }
+
+pub fn finish_in_two(edit progress: Progress) {
+  send(edit progress, 1, :stable, "E4")
+  send(edit progress, 6, :stable, "C3")
+}

@@ -1,9 +1,16 @@
 // A village that a player has made, or has been sent.
 import unicode
 import ./design { Design }
+import ./journal { Letter, is_solution, without_laps }
 import ./level { Level }
 
-pub data Village { title: Text, design: Design, is_received: Bool = false }
+// `solution` is the maker's shortest finish, and is empty until there's been one.
+pub data Village {
+  title: Text,
+  design: Design,
+  solution: List<Letter> = [],
+  is_received: Bool = false,
+}
 
 pub const max_title_characters = 40
 
@@ -35,6 +42,7 @@ pub fn Village.level(self, id: Str) -> Level {
   claim result.id == id and result.title == @title and result.hint is none
   claim result.land == @design.land() and result.showers == @design.showers
   claim result.stock == @design.stock and result.wishes == @design.wishes
+  claim @solution.is_empty() or result.par == @solution.size
 
   Level {
     id,
@@ -45,6 +53,27 @@ pub fn Village.level(self, id: Str) -> Level {
     showers: @design.showers,
     stock: @design.stock,
     wishes: @design.wishes,
-    par: none,
+    par: if @solution.is_empty() { none } else { @solution.size },
   }
+}
+
+pub fn Village.is_solved(self) -> Bool { is_solution(@level(""), @solution) }
+
+// Keeps a finish if it's the maker's shortest. The letters are tried on this very design, so ones
+// that finished it before an edit don't count.
+pub fn Village.record(edit self, letters: [Letter]) {
+  claim is_same_or_bettered(old self, self)
+
+  if @is_received or (@is_solved() and @solution.size <= letters.size) { return }
+  bettered = Village { ..self, solution: without_laps(letters) }
+  if bettered.is_solved() { self = bettered }
+}
+
+// Play changes nothing but the solution of a maker's own village, and only for a shorter one.
+pub spec fn is_same_or_bettered(before: Village, after: Village) -> Bool {
+  after == before
+    or (not before.is_received
+      and after == Village { ..before, solution: after.solution }
+      and after.is_solved()
+      and (not before.is_solved() or after.solution.size < before.solution.size))
 }
