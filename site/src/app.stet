@@ -12,14 +12,22 @@ import ./dialogs/frame { Frame }
 import ./dialogs/help { Help }
 import ./dialogs/villages { Villages }
 import ./keys
-import ./map/board { Board }
+import ./making
+import ./map/board { Board, DraftBoard }
 import ./play
 import ./progress { Progress }
 import ./save
 import ./sound
+import ./workshop/heading { Heading }
+import ./workshop/trays { Trays }
 
 // Clearing a village can't be undone, so no single press does it.
 claim before Progress.start_over_as_seen(_, _, _) { dialog.confirm returned true }
+
+// Nor does an edit clear a village's letters or seal unasked.
+claim before Progress.revise_as_seen(_, _, _, may_clear) {
+  not may_clear or dialog.confirm returned true
+}
 
 // Only `save.change` looks at what it's about to replace, so no move may go round it.
 claim never uses Storage.set except [save.change, sound.toggle]
@@ -34,6 +42,7 @@ view Page() {
   <div
     class="page light"
     on.keydown={
+      if play.is_making { return }
       if @listener.press(event, keys.commands) is some(shortcut) {
         keys.run(shortcut, event.repeat)
       }
@@ -43,19 +52,27 @@ view Page() {
       <h1>"Rain on the Plans"</h1>
       <Tools/>
     </header>
-    <main>
-      <div class="map"><Board/></div>
-      <div class="brief"><Commission/></div>
-      <div class="desk">
-        if play.is_finished {
-          <Thanks/>
-        } else {
-          <Stamps/>
-          <Envelope/>
-          <Controls/>
-        }
-      </div>
-    </main>
+    if play.draft is some(village) {
+      <main key={play.shown.level_id}>
+        <div class="brief"><Heading village={village}/></div>
+        <div class="map"><DraftBoard design={village.design} on.press={making.press(value)}/></div>
+        <div class="desk"><Trays/></div>
+      </main>
+    } else {
+      <main>
+        <div class="map"><Board/></div>
+        <div class="brief"><Commission/></div>
+        <div class="desk">
+          if play.is_finished {
+            <Thanks/>
+          } else {
+            <Stamps/>
+            <Envelope/>
+            <Controls/>
+          }
+        </div>
+      </main>
+    }
     if @open_folder is some(folder) { <OpenFolder folder={folder}/> }
     <dialog.ConfirmDialog/>
     <toasts.ToastList/>
@@ -63,7 +80,7 @@ view Page() {
 }
 
 view Tools() {
-  live has_letters = not play.is_busy and not play.journal.letters.is_empty()
+  live has_letters = not play.is_making and not play.is_busy and not play.journal.letters.is_empty()
 
   <div class="tools">
     <Tool label="Undo" disabled={not @has_letters} on.click={play.undo()}>
@@ -93,12 +110,7 @@ view OpenFolder(folder: Folder) {
     :help => <Frame title="How to play" on.close={@open_folder = none}><Help/></Frame>
     :album => <Frame title="Album" on.close={@open_folder = none}><Album/></Frame>
     :villages => <Frame title="Villages" on.close={@open_folder = none}>
-      <Villages
-        on.pick={
-          play.open(value)
-          @open_folder = none
-        }
-      />
+      <Villages on.leave={@open_folder = none}/>
     </Frame>
   }
 }

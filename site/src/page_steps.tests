@@ -1,5 +1,5 @@
 // Steps and questions that the page's tests share.
-import test_tabs { BrowserTab, css }
+import test_tabs { BrowserTab, css, role }
 
 pub const save_key = "rain-on-the-plans"
 
@@ -33,3 +33,17 @@ pub fn open_village(tab: BrowserTab, heading: Str) {
   tab.click("Villages")
   tab.click(css(".postcard", showing: heading))
 }
+
+pub fn make_village(tab: BrowserTab) {
+  tab.click("Villages")
+  tab.click("Make a village")
+}
+
+// Picks a brush or a blueprint's word in the workshop, and presses a plot with it.
+pub fn put(tab: BrowserTab, choice: Str, address: Str) {
+  tab.click(role(:radio, choice))
+  tab.click(plot(address))
+}
+
+// The reason that the workshop is giving for a refusal, or "".
+pub fn refusal(tab: BrowserTab) -> Text { tab.texts(css(".refusal")).join("") }

@@ -19,6 +19,8 @@ pub var trip: Trip? = none
 // Until a trip ends, the page shows things as they were when the letter was posted.
 pub live shown = if @trip is some(trip) { trip.before } else { save.progress }
 pub live level = @shown.level()
+pub live draft = @shown.draft()
+pub live is_making = @draft is not none
 pub live journal = @shown.journal(@level)
 pub live game = @journal.replay(@level)
 pub live time = @game.time + (@trip?.heading else 0)
@@ -68,9 +70,15 @@ pub fn start_over(seen: Progress) {
   if save.change(saved => saved.start_over_as_seen(seen, current)) { clear_desk() }
 }
 
-pub fn open(level_id: Str) {
+pub fn open(level_id: Str, is_editing: Bool = false) {
   skip_trip()
-  save.change(saved => saved.level_id = level_id)
+  save.change(saved => saved.go_to(level_id, is_editing))
+  clear_desk()
+}
+
+// Leaves the last village behind, once the save has gone on to a new one.
+pub fn arrive() {
+  skip_trip()
   clear_desk()
 }
 

@@ -13,13 +13,13 @@ import ./words { Word }
 
 // The fields that the claims are about are private, so the page can't go round the functions here.
 pub type Progress {
-  pub level_id: Text = "first_post",
+  pub readonly level_id: Text = "first_post",
   journals: Map<Text, Journal> = Map(),
   fewest_letters: Map<Text, Int> = Map(),
   accidents: List<Word> = [],
   pub readonly kept: Map<Text, Village> = Map(),
   last_kept_number: Int = 0,
-  pub is_editing: Bool = false,
+  is_editing: Bool = false,
 }
 
 pub Progress is Json
@@ -296,6 +296,20 @@ spec fn gains_village(before: Progress, village: Village, after: Progress) -> Bo
 pub fn Progress.own_village(self) -> Village? {
   village = try @kept.get(@level_id)
   if village.is_received { none } else { village }
+}
+
+// The village that the page shows in the workshop, in place of a game.
+pub fn Progress.draft(self) -> Village? {
+  village = try @own_village()
+  if @is_editing or not village.is_playable() { village } else { none }
+}
+
+// A draft that can't be played yet opens in the workshop, and stays there once it can.
+pub fn Progress.go_to(edit self, id: Str, is_editing: Bool) {
+  claim identical(self, Progress { ..old self, level_id: id, is_editing: @is_editing })
+
+  @level_id = id
+  @is_editing = is_editing or (@own_village() is some(village) and not village.is_playable())
 }
 
 pub fn Progress.retitle(edit self, id: Str, title: Str) fails TitleFault {

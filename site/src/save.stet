@@ -16,7 +16,7 @@ var told_of: Text? = none
 
 task check_on_opening { tell_if_unreadable() }
 
-pub fn change<R: Owned>(make_change: pure fn(edit Progress) -> R) -> R {
+pub fn change<R: Owned, E>(make_change: pure fn(edit Progress) -> R fails E) -> R fails E {
   // A tab that was frozen may not have heard what it's about to replace.
   tell_if_unreadable()
 

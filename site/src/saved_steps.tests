@@ -7,7 +7,7 @@ import ./words { Word }
 pub fn made(title: Str, start: Design) -> Progress {
   var progress = Progress()
   expect progress.make(title, start)
-  progress.is_editing = false
+  progress.go_to(copy progress.level_id, false)
   progress
 }
 

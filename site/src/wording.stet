@@ -1,7 +1,8 @@
-// What the page says about a letter.
+// What the page says about a letter, and about a player's own village.
 import ./delivery { Delivery, Loss }
 import ./game { Refusal }
 import ./grid { address }
+import ./village { Village }
 import ./words { Wind, Word }
 
 // One character of the word that was posted, and the wind that washed it off, if one has.
@@ -47,3 +48,21 @@ pub table explain(refusal: Refusal) -> Str {
   :river    => "That's water. You can only order something that belongs there, such as a bridge."
   :no_route => "The carrier can't get there. A plot has to touch a lane that leads to the post office."
 }
+
+pub fn name(village: Village) -> Text {
+  if village.has_title() { village.title } else { "Untitled" }
+}
+
+// Why the village can't be played, if it can't.
+pub fn lack(village: Village) -> Text? {
+  var missing = List<Text>()
+  if not village.has_title() { missing.push("a title") }
+  if village.design.stock.is_empty() { missing.push("a stamp") }
+  if village.design.wishes.is_empty() { missing.push("a blueprint") }
+  last = try missing.pop()
+  all = if missing.is_empty() { last } else { "{missing.join(", ")} and {last}" }
+  "It needs {all} before it can be played."
+}
+
+pub const no_room = "This browser keeps 30 villages, and has no room for another. Delete one first."
+pub const caught_up = "Another tab has moved the game on, so nothing was changed. Please try again."

@@ -2,6 +2,7 @@ h2, p, ul { margin: 0; padding: 0 }
 h2 { font: 700 22px/1.2 var(--font-heading) }
 
 .commission { display: grid; gap: 7px }
+.commission h2 { white-space: pre-wrap; overflow-wrap: anywhere }
 .commission > p { font: 16.5px/1.3 var(--font-heading) }
 
 ul { display: flex; flex-wrap: wrap; gap: 5px; list-style: none }

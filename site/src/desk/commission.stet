@@ -10,7 +10,7 @@ import ./seal { WaxSeal }
 
 pub view Commission() {
   <section class="commission" key={play.level.id}>
-    <h2>{levels.heading(play.level)}</h2>
+    <h2 dir="auto">{levels.heading(play.level)}</h2>
     <p>{play.level.brief}</p>
     if not play.level.is_free_play() {
       <ul>

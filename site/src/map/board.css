@@ -10,7 +10,7 @@
 }
 
 .plots button { min-width: 0; min-height: 0; height: auto; padding: 0; border-radius: 14%; background: none; cursor: pointer; touch-action: manipulation }
-@media (hover: hover) { .plots button[aria-pressed=false]:hover { background: #ffffff38; box-shadow: inset 0 0 0 2px #ffffffb0 } }
+@media (hover: hover) { .plots button:not([aria-pressed=true]):hover { background: #ffffff38; box-shadow: inset 0 0 0 2px #ffffffb0 } }
 
 /* A dashed outline shows the empty plots that the chosen word can be posted to. */
 .plots button { position: relative }

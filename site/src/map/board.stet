@@ -1,5 +1,6 @@
 // The map that's played on. Its pictures are stacked, so that falling rain doesn't repaint the
 // land.
+import ../design { Design }
 import ../game { suits_ground }
 import ../grid { Plot, Side, address, beside, plot_count }
 import ../land { Land }
@@ -74,6 +75,46 @@ fn step(from: Plot, side: Side) {
   next = beside(from, side) else return
   play.aim(next)
   Window.focus("plot-{address(next)}")
+}
+
+// The map in the workshop. Here the arrow keys only move, since a press changes the plot.
+pub view DraftBoard(design: Design, on.press: Plot) {
+  var cursor = design.post_office
+  live land = design.land()
+
+  fn move(from: Plot, side: Side) {
+    if beside(from, side) is some(next) { Window.focus("plot-{address(next)}") }
+  }
+
+  <div class="board">
+    <svg class="landscape" viewBox={view_box} aria-hidden="true">
+      <Ground land={@land}/>
+      <Tiles land={@land} are_covered={false}/>
+    </svg>
+    <svg class="landscape" viewBox={view_box} aria-hidden="true">
+      <Tiles land={@land} are_covered={true}/>
+      <Sky showers={design.showers} time={0}/>
+      <Plans wishes={design.wishes} land={@land}/>
+    </svg>
+    <div class="plots" role="group" aria-label="Plots">
+      for plot in 0..plot_count {
+        wish = design.wishes.first_where(wish => wish.plot == plot)
+        plan = wish.map(found => ", blueprint for {found.word.name}") else ""
+        <button
+          class="plain"
+          id="plot-{address(plot)}"
+          aria-label="{address(plot)}, {contents(@land, plot)}{plan}"
+          tabindex={if plot == @cursor { 0 } else { -1 }}
+          on.focus={@cursor = plot}
+          on.click={on.press(plot)}
+          on.keydown.up.prevent={move(plot, :north)}
+          on.keydown.right.prevent={move(plot, :east)}
+          on.keydown.down.prevent={move(plot, :south)}
+          on.keydown.left.prevent={move(plot, :west)}
+        ></button>
+      }
+    </div>
+  </div>
 }
 
 fn contents(land: Land, plot: Plot) -> Str {

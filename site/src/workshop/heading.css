@@ -1,0 +1,15 @@
+.heading { display: grid; gap: 8px }
+.top { display: flex; align-items: center; gap: 6px }
+h2 { flex: 1; margin: 0; outline: none; font: 700 22px/1.2 var(--font-heading) }
+button:not(.primary) { background: var(--paper); box-shadow: var(--lift) }
+input { width: 100%; background: var(--paper); font: 700 18px var(--font-heading) }
+
+/* It always has room for two lines, so that a refusal doesn't move the map under a finger. */
+.note { display: grid; align-content: center; min-height: 44px; font-size: 14px; line-height: 1.25; color: var(--faded-ink) }
+p { margin: 0 }
+.refusal:not(:empty) { padding: 4px 8px; border-left: 4px solid var(--post-red); border-radius: 4px; background: #fbe3d9; color: var(--ink) }
+
+@media (max-width: 820px), (max-height: 450px) {
+  .heading { gap: 4px }
+  h2 { font-size: 18px }
+}

@@ -1,0 +1,27 @@
+// The top of the workshop, with the village's title and the reason for any refusal.
+import icons { Icon }
+import ../making
+import ../village { Village }
+
+pub view Heading(village: Village) {
+  <section class="heading">
+    <div class="top">
+      <h2 tabindex="-1" autofocus>"Make a village"</h2>
+      <button class="primary" on.click={making.play_draft()}>
+        <Icon name={icons.play}/>"Play"
+      </button>
+    </div>
+    <input
+      aria-label="Title"
+      placeholder="Title"
+      autocomplete="off"
+      dir="auto"
+      value={village.title}
+      on.input={making.retitle(value)}
+    />
+    <div class="note">
+      <p class="refusal" role="alert">{making.refusal else ""}</p>
+      if making.refusal is none { <p>"Choose something, and press a plot to put it there."</p> }
+    </div>
+  </section>
+}
