@@ -56,7 +56,7 @@ view Page() {
       <main key={play.shown.level_id}>
         <div class="brief"><Heading village={village}/></div>
         <div class="map"><DraftBoard design={village.design} on.press={making.press(value)}/></div>
-        <div class="desk"><Trays/></div>
+        <div class="desk"><Trays design={village.design}/></div>
       </main>
     } else {
       <main>

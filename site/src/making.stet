@@ -3,25 +3,43 @@ import widgets/dialog
 import widgets/toasts
 import ./design { Design, Edit, Patch }
 import ./grid { Plot }
+import ./level { Wish }
 import ./play
 import ./progress { Progress, Revision }
 import ./save
+import ./weather { Shower }
 import ./wording
+import ./words { Word }
+
+pub table Tray | label: Str   | instruction: Str {
+  map          | "Map"        | "Choose something, and press a plot to put it there."
+  showers      | "Showers"    | "Press a plot to start a shower there. A row can have one."
+  stock        | "Stock"      | "Choose the stamps that can be posted in this village."
+  blueprints   | "Blueprints" | "Choose a word from your album, and press the plot that should have it."
+}
 
 pub type Brush = post_office | patch(Patch)
 
+pub var tray = Tray.map
 pub var brush = Brush.patch(:lane)
+pub var blueprint = Word.house
 
 // Why the last thing that the maker tried was refused, if it was.
 pub var refusal: Text? = none
 
-task forget_refusal {
+task tidy_up {
   restart on play.shown.level_id, play.is_making
 
+  choose_tray(:map)
+}
+
+pub fn choose_tray(next: Tray) {
+  @tray = next
   @refusal = none
 }
 
 pub fn choose_brush(next: Brush) { @brush = next }
+pub fn choose_blueprint(next: Word) { @blueprint = next }
 
 // Returns false if there's no room for another village.
 pub fn make(title: Str, start: Design) -> Bool {
@@ -37,10 +55,15 @@ pub fn retitle(title: Str) {
 }
 
 pub fn press(plot: Plot) {
-  revise(match @brush {
-    :post_office => :move_post_office(plot)
-    :patch(patch) => :paint(plot, patch)
-  })
+  match @tray {
+    :map => match @brush {
+      :post_office => revise(:move_post_office(plot))
+      :patch(patch) => revise(:paint(plot, patch))
+    }
+    :showers => revise(:add_shower(Shower { start: plot, length: 1, wind: :west }))
+    :stock => {}
+    :blueprints => revise(:add_wish(Wish { word: @blueprint, plot }))
+  }
 }
 
 pub action revise(change: Edit) {

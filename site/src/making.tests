@@ -1,5 +1,10 @@
-import test_tabs { css, open_tab }
-import ./page_steps { built, make_village, open_village, plot, post, put, refusal, save_key }
+import json
+import test_tabs { css, open_tab, role }
+import ./page_steps {
+  built, make_last_orders, make_village, open_tray, open_village, open_with_save, plot, post, put,
+  refusal, save_key, wait_and_post,
+}
+import ./samples { last_orders, shower }
 
 with test_tabs
 
@@ -70,4 +75,88 @@ test "in the workshop, the game's keys and tools change no village" {
   for key in ["w", "u", "p", "q"] { tab.press_in(plot("B4"), key) }
   expect tab.stored(:local, save_key) == before
   expect tab.is_disabled("Undo") and tab.is_disabled("Start over")
+}
+
+fn saved_design(tab: test_tabs.BrowserTab) -> Design? {
+  json.decode<Progress>(try tab.stored(:local, save_key)).own_village()?.design
+}
+
+test "a village that's been made can be played, by the usual rules and with no hint" {
+  set_time_limit(120s)
+  tab = make_last_orders()
+  expect saved_design(tab) == last_orders() and tab.texts(css(".plan text")) == ["ALE", "TABLE"]
+  tab.click("Play")
+  expect tab.texts(css(".commission h2")) == ["Last orders"] and tab.count(css(".hint")) == 0
+  expect tab.texts(css(".tally")) == ["0 letters sent"]
+    and tab.texts(css(".stamps button")) == ["stable"]
+  wait_and_post(tab, 1, "E4")
+  tab.reload()
+  expect built(tab, "E4") == "ale"
+  wait_and_post(tab, 6, "C3")
+  expect tab.is_visible("Built with 2 letters, which earns the gold seal.")
+  tab.click("Villages")
+  expect tab.count(css(".kept .postcard [aria-label='gold seal']")) == 1
+  expect tab.count(css(".postcard .wax-seal")) == 1
+}
+
+test "each edit that breaks a rule is refused with its reason, and changes nothing" {
+  set_time_limit(120s)
+  tab = make_last_orders()
+  before = tab.stored(:local, save_key)
+  put(tab, "house", "B4")
+  expect refusal(tab) == "A blueprint can't share a plot with the post office."
+  put(tab, "lane", "C4")
+  expect refusal(tab) == "A blueprint can't share a plot with the very tile that it asks for."
+  open_tray(tab, "Showers")
+  tab.click(plot("G4"))
+  expect refusal(tab) == "That row has a shower already, and can only have one."
+  open_tray(tab, "Map")
+  put(tab, "pine", "E4")
+  expect refusal(tab) == "A blueprint can't share a plot with scenery."
+  put(tab, "river", "B4")
+  expect refusal(tab) == "The post office stands on grass, with nothing else on its plot."
+  tab.paste("Title", "x".repeat(41))
+  expect refusal(tab) == "A title can have at most 40 characters."
+  expect tab.stored(:local, save_key) == before and tab.value("Title") == "Last orders"
+}
+
+test "a ninth blueprint is refused, until one is removed" {
+  set_time_limit(120s)
+  tab = make_last_orders()
+  for spot in "A1 B1 C1 D1 E1 F1".words() { tab.click(plot(spot)) }
+  before = tab.stored(:local, save_key)
+  tab.click(plot("G1"))
+  expect refusal(tab) == "A village can have at most 8 blueprints."
+  expect tab.count(css(".plan")) == 8 and tab.stored(:local, save_key) == before
+  tab.click("Remove ALE at E4")
+  tab.click(plot("G1"))
+  expect tab.is_visible("G1, grass, blueprint for table") and tab.is_visible("E4, grass")
+}
+
+test "a maker is offered the 20 stamps, and as blueprints only the words in the album" {
+  set_time_limit(120s)
+  has_ale = each(false, true)
+  tab = open_with_save(if has_ale { `{"accidents": ["ale"]}` } else { `{}` })
+  make_village(tab)
+  open_tray(tab, "Stock")
+  expect tab.count(css(".choice")) == 20
+  open_tray(tab, "Blueprints")
+  expect tab.count(role(:radio)) == 20 + Int(has_ale)
+    and tab.count(role(:radio, "ale")) == Int(has_ale)
+}
+
+test "a shower's start, colour and length can be set, and it can be removed" {
+  set_time_limit(120s)
+  tab = open_tab("/")
+  make_village(tab)
+  open_tray(tab, "Showers")
+  tab.click(plot("C5"))
+  tab.click(plot("C2"))
+  tab.type("Start of row 5's shower", "I5")
+  tab.type("Colour of row 5's shower", "Purple ←")
+  tab.type("Length of row 5's shower", "9")
+  expect saved_design(tab)?.showers == [shower("I5", 9, :east), shower("C2", 1, :west)]
+  tab.click("Remove row 2's shower")
+  expect saved_design(tab)?.showers == [shower("I5", 9, :east)]
+  expect tab.count(css(".shower.from-west")) == 0 and tab.count(css(".shower.from-east")) == 3
 }

@@ -1,5 +1,5 @@
 // Steps and questions that the page's tests share.
-import test_tabs { BrowserTab, css, role }
+import test_tabs { BrowserTab, css, open_blank_tab, role }
 
 pub const save_key = "rain-on-the-plans"
 
@@ -47,3 +47,38 @@ pub fn put(tab: BrowserTab, choice: Str, address: Str) {
 
 // The reason that the workshop is giving for a refusal, or "".
 pub fn refusal(tab: BrowserTab) -> Text { tab.texts(css(".refusal")).join("") }
+
+// Opens the page on a save, with the sound off.
+pub fn open_with_save(save: Str) -> BrowserTab {
+  tab = open_blank_tab()
+  tab.store(:local, save_key, save)
+  tab.visit("/")
+  tab.click("Mute")
+  tab
+}
+
+pub fn open_tray(tab: BrowserTab, name: Str) { tab.click(role(:tab, name)) }
+
+// The ticket's village, made from grass by a maker who has ALE and TABLE in the album.
+pub fn make_last_orders() -> BrowserTab {
+  tab = open_with_save(`{"accidents": ["ale", "table"]}`)
+  make_village(tab)
+  tab.type("Title", "Last orders")
+  put(tab, "lane", "C4")
+  put(tab, "lane", "D4")
+  open_tray(tab, "Showers")
+  tab.click(plot("A4"))
+  open_tray(tab, "Stock")
+  tab.click("stable")
+  open_tray(tab, "Blueprints")
+  put(tab, "ale", "E4")
+  put(tab, "table", "C3")
+  tab
+}
+
+// Waits, and then posts the chosen word to a plot.
+pub fn wait_and_post(tab: BrowserTab, waits: Int, address: Str) {
+  click_times(tab, "Wait", waits)
+  tab.click(plot(address))
+  post(tab)
+}

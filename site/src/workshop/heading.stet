@@ -21,7 +21,7 @@ pub view Heading(village: Village) {
     />
     <div class="note">
       <p class="refusal" role="alert">{making.refusal else ""}</p>
-      if making.refusal is none { <p>"Choose something, and press a plot to put it there."</p> }
+      if making.refusal is none { <p>{making.tray.instruction}</p> }
     </div>
   </section>
 }
