@@ -24,10 +24,12 @@ import ./workshop/trays { Trays }
 // Clearing a village can't be undone, so no single press does it.
 claim before Progress.start_over_as_seen(_, _, _) { dialog.confirm returned true }
 
-// Nor does an edit clear a village's letters or seal unasked.
+// Nor does an edit clear a village's letters or seal unasked, and nor is a village deleted.
 claim before Progress.revise_as_seen(_, _, _, may_clear) {
   not may_clear or dialog.confirm returned true
 }
+
+claim before Progress.delete_as_seen(_, _, _) { dialog.confirm returned true }
 
 // Only `save.change` looks at what it's about to replace, so no move may go round it.
 claim never uses Storage.set except [save.change, sound.toggle]

@@ -7,6 +7,7 @@ import ./level { Wish }
 import ./play
 import ./progress { Progress, Revision }
 import ./save
+import ./village { Village }
 import ./weather { Shower }
 import ./wording
 import ./words { Word }
@@ -44,8 +45,33 @@ pub fn choose_blueprint(next: Word) { @blueprint = next }
 // Returns false if there's no room for another village.
 pub fn make(title: Str, start: Design) -> Bool {
   is_made = save.change(saved => saved.make(title, start))
-  if is_made { play.arrive() }
+  if is_made { play.arrive() } else { tell(wording.no_room) }
   is_made
+}
+
+// A refusal outside the workshop stays until it's dismissed, or another takes its place.
+pub action tell(reason: Text) {
+  restart if running
+
+  _ = await toasts.show_with_button(reason, "OK", kind: :warning, duration: 0s)
+}
+
+pub fn ask_to_delete(id: Str, village: Village) {
+  // During a trip the page shows an older save, which would look like another tab's doing.
+  play.skip_trip()
+  seen = copy play.shown
+  is_sure = await dialog.confirm(
+    "Delete “{wording.name(village)}”?",
+    detail: "The village will go, with its letters and its seal. Your album will stay.",
+    accept: "Delete it",
+    is_destructive: true,
+  )
+  if not is_sure { return }
+  if not save.change(saved => saved.delete_as_seen(seen, id)) {
+    toasts.show(wording.caught_up)
+  } else if id == seen.level_id {
+    play.arrive()
+  }
 }
 
 pub fn retitle(title: Str) {

@@ -49,8 +49,8 @@ pub fn put(tab: BrowserTab, choice: Str, address: Str) {
 pub fn refusal(tab: BrowserTab) -> Text { tab.texts(css(".refusal")).join("") }
 
 // Opens the page on a save, with the sound off.
-pub fn open_with_save(save: Str) -> BrowserTab {
-  tab = open_blank_tab()
+pub fn open_with_save(save: Str, browser: Str = "tab") -> BrowserTab {
+  tab = open_blank_tab(browser: browser)
   tab.store(:local, save_key, save)
   tab.visit("/")
   tab.click("Mute")
@@ -74,6 +74,24 @@ pub fn make_last_orders() -> BrowserTab {
   put(tab, "ale", "E4")
   put(tab, "table", "C3")
   tab
+}
+
+// The ticket's first way to finish "Last orders".
+pub fn play_in_three(tab: BrowserTab) {
+  wait_and_post(tab, 0, "E4")
+  wait_and_post(tab, 7, "E4")
+  wait_and_post(tab, 6, "C3")
+}
+
+// A line for each made or received village, as its postcard has it. This leaves Villages open.
+pub fn kept_postcards(tab: BrowserTab) -> List<Text> {
+  tab.click("Villages")
+  var lines = tab.texts(css(".kept .postcard > span"))
+  for index, standing in tab.texts(css(".kept .postcard small")) {
+    lines[index].add(": {standing}")
+  }
+
+  lines
 }
 
 // Waits, and then posts the chosen word to a plot.

@@ -47,7 +47,11 @@ pub fn Village.level(self, id: Str) -> Level {
   Level {
     id,
     title: @title,
-    brief: if @is_received { "This village came by post." } else { "You made this village." },
+    brief: if @is_received {
+      "This village came by post, and its maker has finished it."
+    } else {
+      ""
+    },
     hint: none,
     land: @design.land(),
     showers: @design.showers,

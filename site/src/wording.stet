@@ -53,6 +53,16 @@ pub fn name(village: Village) -> Text {
   if village.has_title() { village.title } else { "Untitled" }
 }
 
+// What tells a postcard from others with the same title.
+pub fn standing(village: Village) -> Text {
+  whose = if village.is_received { "Received" } else { "Yours" }
+  if village.solution.is_empty() {
+    "Your draft"
+  } else {
+    "{whose} · gold seal for {village.solution.size}"
+  }
+}
+
 // Why the village can't be played, if it can't.
 pub fn lack(village: Village) -> Text? {
   var missing = List<Text>()

@@ -5,6 +5,9 @@ h2 { font: 700 22px/1.2 var(--font-heading) }
 .commission h2 { white-space: pre-wrap; overflow-wrap: anywhere }
 .commission > p { font: 16.5px/1.3 var(--font-heading) }
 
+.own { display: flex; gap: 6px }
+.own :global(button) { background: var(--paper); box-shadow: var(--lift) }
+
 ul { display: flex; flex-wrap: wrap; gap: 5px; list-style: none }
 .wish { display: flex; align-items: center; gap: 5px; padding: 4px 8px; border-radius: 3px; background: var(--blueprint); color: #fff; font: 14px/1.3 var(--font-typed); text-transform: uppercase }
 .wish.met { background: #3e7c55; opacity: 1 }

@@ -11,7 +11,15 @@ import ./seal { WaxSeal }
 pub view Commission() {
   <section class="commission" key={play.level.id}>
     <h2 dir="auto">{levels.heading(play.level)}</h2>
-    <p>{play.level.brief}</p>
+    if play.shown.own_village() is not none {
+      <div class="own">
+        <button on.click={play.open(copy play.level.id, is_editing: true)}>
+          <Icon name={icons.pencil}/>"Edit"
+        </button>
+      </div>
+    } else {
+      <p>{play.level.brief}</p>
+    }
     if not play.level.is_free_play() {
       <ul>
         for wish in play.level.wishes key wish.plot { <WishItem wish={wish}/> }

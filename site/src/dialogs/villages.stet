@@ -11,41 +11,56 @@ import ../progress { max_kept }
 import ../wording
 
 pub view Villages(on.leave) {
-  var is_refused = false
-
-  fn open(id: Str) {
-    play.open(id)
+  fn open(id: Str, is_editing: Bool = false) {
+    play.open(id, is_editing: is_editing)
     on.leave()
   }
 
   fn make(title: Str, start: Design) {
-    if making.make(title, start) { on.leave() } else { @is_refused = true }
+    if making.make(title, start) { on.leave() }
   }
 
-  <div class="making">
-    <button class="primary" on.click={make("", design.blank())}>
-      <Icon name={icons.plus}/>"Make a village"
-    </button>
-    if @is_refused { <p role="alert">{wording.no_room}</p> }
-  </div>
+  <button class="primary make" on.click={make("", design.blank())}>
+    <Icon name={icons.plus}/>"Make a village"
+  </button>
   <ul>
     for level in levels.all key level.id {
-      <li><Postcard level={level} name={levels.heading(level)} on.pick={open(level.id)}/></li>
+      name = levels.heading(level)
+      <li>
+        <Postcard level={level} name={name} on.pick={open(level.id)}/>
+        <div class="actions">
+          <Action verb="Copy" name={name} on.click={make(level.title, design.of_level(level))}/>
+        </div>
+      </li>
     }
   </ul>
   if not play.shown.kept.is_empty() {
     <h3>"Made and received " <small>"{play.shown.kept.size} of {max_kept}"</small></h3>
-    <ul class="kept">
+    <ul class="kept" tabindex="-1">
       for id, village in play.shown.kept {
+        name = wording.name(village)
         <li>
-          <Postcard level={village.level(id)} name={wording.name(village)} on.pick={open(id)}/>
+          <Postcard level={village.level(id)} name={name} on.pick={open(id)}>
+            <small>{wording.standing(village)}</small>
+          </Postcard>
+          <div class="actions">
+            <Action verb="Copy" name={name} on.click={make(village.title, village.design)}/>
+            if not village.is_received {
+              <Action verb="Edit" name={name} on.click={open(id, is_editing: true)}/>
+            }
+            <Action verb="Delete" name={name} on.click={await making.ask_to_delete(id, village)}/>
+          </div>
         </li>
       }
     </ul>
   }
 }
 
-view Postcard(level: Level, name: Str, on.pick) {
+view Action(verb: Str, name: Str, ...button) {
+  <button class="ghost small" aria-label="{verb} {name}" ...>{verb}</button>
+}
+
+view Postcard(level: Level, name: Str, children: view(), on.pick) {
   live land = play.shown.game(level).land
   live is_current = level.id == if play.is_making { play.shown.level_id } else { play.level.id }
 
@@ -56,6 +71,7 @@ view Postcard(level: Level, name: Str, on.pick) {
       <Tiles land={@land} are_covered={true}/>
     </svg>
     <span dir="auto">{name}</span>
+    children()
     if play.shown.seal(level) is some(seal) { <WaxSeal seal={seal}/> }
   </button>
 }
