@@ -29,3 +29,7 @@ pub fn after_edits(start: Design, edits: [Edit]) -> Design {
 }
 
 pub fn last_orders() -> Design { after_edits(design.blank(), last_orders_edits()) }
+
+// "Last orders" finished in two letters, as the first release that had links wrote it.
+pub const link_b = "v1.S.000000000000000000000000000002200000000000000000000000."
+  + "R10.I.LVJK.IV1IK6.001E001Z001r001s000W001n001q001c001d001q001r.f08b5b56"

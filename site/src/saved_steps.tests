@@ -1,7 +1,9 @@
 // Steps that tests take on a save, as a tab that's up to date would.
-import ./design { Design, Edit }
-import ./grid { plot_at }
+import ./design { Design, Edit, Patch, Sketch }
+import ./grid { address, plot_at, plot_count }
+import ./level { Wish }
 import ./progress { Progress, Revision }
+import ./weather { Shower }
 import ./words { Word }
 
 pub fn made(title: Str, start: Design) -> Progress {
@@ -11,11 +13,11 @@ pub fn made(title: Str, start: Design) -> Progress {
   progress
 }
 
-pub fn send(edit progress: Progress, waits: Int, word: Word, address: Str) {
+pub fn send(edit progress: Progress, waits: Int, word: Word, spot: Str) {
   level = progress.level()
   for _ in 0..waits { progress.pause(level, :wait) }
   seen = copy progress
-  expect progress.post_as_seen(seen, level, word, plot_at(address)) is not none
+  expect progress.post_as_seen(seen, level, word, plot_at(spot)) is not none
 }
 
 pub fn start_over(edit progress: Progress) {
@@ -38,4 +40,42 @@ pub fn finish_in_three(edit progress: Progress) {
 pub fn finish_in_two(edit progress: Progress) {
   send(edit progress, 1, :stable, "E4")
   send(edit progress, 6, :stable, "C3")
+}
+
+// The longest emoji has ten code points, and takes 35 bytes.
+pub const longest_title = "👩🏻‍❤️‍💋‍👨🏼".repeat(40)
+
+// A village at every limit, finished in this many letters. Its map is nearly all lanes, with the
+// post office in the last corner, which is the most work for the search for a route.
+pub fn largest(letters: Int) -> Progress {
+  var map = List.filled(plot_count, Patch.lane)
+  for index, patch in Patch.all[2..] { map[9 * (index / 4 + 1) + 2 * (index % 4)] = patch }
+  map[53] = :grass
+  var progress = made(longest_title, Sketch {
+    map,
+    post_office: 53,
+    showers: List.filled_by(6, row => Shower {
+      start: row * 10,
+      length: 1,
+      wind: if row % 2 == 0 { :west } else { :east },
+    }),
+    stock: Word.all.filter(word => word.is_stocked),
+    wishes: List.filled_by(8, plot => Wish { word: :dragon, plot }),
+  })
+
+  for index in 0..letters - 8 {
+    send(edit progress, if index == 5 { 1000 } else { 0 }, :lane, "A5")
+  }
+
+  level = progress.level()
+  for wish in level.wishes {
+    while progress.game(level).preview(:dragoon, wish.plot) is :accepted(delivery)
+        and delivery.arrives() != :dragon {
+      progress.pause(level, :wait)
+    }
+
+    send(edit progress, 0, :dragoon, address(wish.plot))
+  }
+
+  progress
 }

@@ -1,6 +1,7 @@
 // A village that a player has made, or has been sent.
 import unicode
 import ./design { Design }
+import ./grid { columns }
 import ./journal { Letter, is_solution, without_laps }
 import ./level { Level }
 
@@ -61,7 +62,10 @@ pub fn Village.level(self, id: Str) -> Level {
   }
 }
 
-pub fn Village.is_solved(self) -> Bool { is_solution(@level(""), @solution) }
+// A solution has no whole laps of waiting, so that it's short however long the maker waited.
+pub fn Village.is_solved(self) -> Bool {
+  @solution.all(letter => letter.waits < columns) and is_solution(@level(""), @solution)
+}
 
 // Keeps a finish if it's the maker's shortest. The letters are tried on this very design, so ones
 // that finished it before an edit don't count.
