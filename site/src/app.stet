@@ -1,9 +1,11 @@
 // Rain on the Plans: build a village by post, while showers wash letters off the mail.
 import icons { Icon }
+import router
 import widgets/dialog
 import widgets/shortcuts
 import widgets/toasts
 import ./desk/commission { Commission, Thanks }
+import ./desk/copy_link { UncopiedLink }
 import ./desk/envelope { Controls, Envelope }
 import ./desk/stamps { Stamps }
 import ./dialogs/album { Album }
@@ -17,6 +19,7 @@ import ./map/board { Board, DraftBoard }
 import ./play
 import ./progress { Progress }
 import ./save
+import ./sharing
 import ./sound
 import ./workshop/heading { Heading }
 import ./workshop/trays { Trays }
@@ -37,6 +40,13 @@ claim never uses Storage.set except [save.change, sound.toggle]
 type Folder = villages | album | help
 
 var open_folder: Folder? = none
+
+// A link may come as the page opens, or be pasted into the address of one that's open.
+task follow_links {
+  restart on router.fragment()
+
+  if sharing.open_link() { @open_folder = none }
+}
 
 view Page() {
   var listener = shortcuts.Listener()
@@ -76,6 +86,7 @@ view Page() {
       </main>
     }
     if @open_folder is some(folder) { <OpenFolder folder={folder}/> }
+    <UncopiedLink/>
     <dialog.ConfirmDialog/>
     <toasts.ToastList/>
   </div>

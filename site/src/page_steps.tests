@@ -100,3 +100,13 @@ pub fn wait_and_post(tab: BrowserTab, waits: Int, address: Str) {
   tab.click(plot(address))
   post(tab)
 }
+
+// Presses Copy link, and returns the link without its site, as `visit` takes it.
+pub fn copy_link(tab: BrowserTab) -> Text? {
+  tab.set_clipboard("")
+  tab.click("Copy link")
+  (_, code) = (try tab.copied()).cut('#')
+  "/#{try code}"
+}
+
+pub fn tally(tab: BrowserTab) -> Text { tab.texts(css(".tally")).join("") }

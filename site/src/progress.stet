@@ -5,9 +5,10 @@ import ./delivery { Delivery }
 import ./design { Design, Edit, Fault }
 import ./game { Game, is_delivered }
 import ./grid { Plot }
-import ./journal { Change, Journal, Letter, Pause, is_added, is_changed }
+import ./journal { Change, Journal, Letter, Pause, is_added, is_changed, solves }
 import ./level { Level }
 import ./levels
+import ./link
 import ./village { TitleFault, Village, is_same_or_bettered, title_fault }
 import ./words { Word }
 
@@ -263,6 +264,44 @@ pub fn Progress.make(edit self, title: Str, start: Design) -> Bool {
   @keep(Village { title, design: start })
   @is_editing = true
   true
+}
+
+// Goes to the village from a link, which is added unless it's been received before. Returns false
+// if there's no room for it.
+pub fn Progress.receive(edit self, village: Village) -> Bool {
+  proved require village.is_received and link.is_fit_to_send(village)
+  spec is_known = any _, other in old @kept { other == village }
+  claim result == (is_known or old @kept.size < 30)
+  claim result or identical(self, old self)
+  claim not result or is_known or gains_village(old self, village, self)
+  claim not is_known
+    or identical(self, Progress { ..old self, level_id: @level_id, is_editing: false })
+
+  // The level that's then played is the link's, and can be finished in its gold seal's letters.
+  claim if result {
+    @level() == village.level(@level_id)
+      and @level().par == village.solution.size
+      and solves(@level(), village.solution)
+  }
+
+  if @id_of(village) is some(id) {
+    @level_id = id
+  } else if @has_room() {
+    @keep(village)
+  } else {
+    return false
+  }
+
+  @is_editing = false
+  true
+}
+
+fn Progress.id_of(self, village: Village) -> Text? {
+  for id, other in @kept {
+    if other == village { return id }
+  }
+
+  none
 }
 
 // An id is never used twice, so a tab that missed a deletion can't mistake one village for another.

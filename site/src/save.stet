@@ -27,6 +27,12 @@ pub fn change<R: Owned, E>(make_change: pure fn(edit Progress) -> R fails E) -> 
   outcome
 }
 
+// The save as it is now, even if this tab hadn't heard.
+pub fn latest() -> Progress {
+  tell_if_unreadable()
+  @progress
+}
+
 fn tell_if_unreadable() {
   @slot.read_again()
   unreadable = if @slot.is_unreadable { Storage.get(:local, key) } else { none }

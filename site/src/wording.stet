@@ -2,7 +2,8 @@
 import ./delivery { Delivery, Loss }
 import ./game { Refusal }
 import ./grid { address }
-import ./village { Village }
+import ./link { Flaw }
+import ./village { Village, title_fault }
 import ./words { Wind, Word }
 
 // One character of the word that was posted, and the wind that washed it off, if one has.
@@ -72,6 +73,24 @@ pub fn lack(village: Village) -> Text? {
   last = try missing.pop()
   all = if missing.is_empty() { last } else { "{missing.join(", ")} and {last}" }
   "It needs {all} before it can be played."
+}
+
+// Why a village that isn't fit to send has no link.
+pub fn why_no_link(village: Village) -> Text {
+  letters = village.solution.size
+  if not village.is_solved() {
+    "This village must be finished first, in at most 30 letters, before it can be sent."
+  } else if letters > link.max_letters {
+    "Your best is {letters} letters. This village must be finished in at most 30 before it can be sent."
+  } else {
+    title_fault(village.title)?.reason else "This village needs a title before it can be sent."
+  }
+}
+
+pub table link_refusal(flaw: Flaw) -> Str {
+  :damaged     => "That link wasn't opened, because it's damaged. Part of it may be missing."
+  :over_limits => "That link wasn't opened, because its village breaks the rules for making one."
+  :unfinished  => "That link wasn't opened, because it doesn't show that its village can be finished within its gold seal."
 }
 
 pub const no_room = "This browser keeps 30 villages, and has no room for another. Delete one first."

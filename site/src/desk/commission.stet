@@ -6,16 +6,18 @@ import ../level { Wish }
 import ../levels
 import ../play
 import ../progress { seal_for }
+import ./copy_link { CopyLink }
 import ./seal { WaxSeal }
 
 pub view Commission() {
   <section class="commission" key={play.level.id}>
     <h2 dir="auto">{levels.heading(play.level)}</h2>
-    if play.shown.own_village() is not none {
+    if @is_own {
       <div class="own">
         <button on.click={play.open(copy play.level.id, is_editing: true)}>
           <Icon name={icons.pencil}/>"Edit"
         </button>
+        if not play.is_finished { <CopyLink/> }
       </div>
     } else {
       <p>{play.level.brief}</p>
@@ -39,6 +41,7 @@ pub view Commission() {
   </section>
 }
 
+live is_own = play.shown.own_village() is not none
 live sent = play.game.letters_sent.with_noun("letter", "letters")
 
 live tally = if play.level.par is some(par) {
@@ -82,6 +85,7 @@ pub view Thanks() {
     </p>
     <div class="row">
       <button on.click={await ask_to_start_over()}>"Play it again"</button>
+      if @is_own { <CopyLink class="primary" autofocus/> }
       if levels.after(play.level.id) is some(next) {
         <button class="primary" autofocus on.click={play.open(next.id)}>
           if next.is_free_play() { "On to the open country" } else { "Next village" }

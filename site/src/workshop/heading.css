@@ -1,7 +1,7 @@
 .heading { display: grid; gap: 8px }
-.top { display: flex; align-items: center; gap: 6px }
-h2 { flex: 1; margin: 0; outline: none; font: 700 22px/1.2 var(--font-heading) }
-button:not(.primary) { background: var(--paper); box-shadow: var(--lift) }
+.top { display: flex; justify-content: end; align-items: center; gap: 6px }
+h2 { flex: 1; min-width: 0; margin: 0; outline: none; font: 700 22px/1.2 var(--font-heading) }
+.top :global(button:not(.primary)) { background: var(--paper); box-shadow: var(--lift) }
 input { width: 100%; background: var(--paper); font: 700 18px var(--font-heading) }
 
 /* It always has room for two lines, so that a refusal doesn't move the map under a finger. */
@@ -13,3 +13,6 @@ p { margin: 0 }
   .heading { gap: 4px }
   h2 { font-size: 18px }
 }
+
+/* There's only room for the buttons, but a screen reader still hears the heading. */
+@media (min-width: 560px) and (max-width: 960px) and (max-height: 450px) { h2 { overflow: hidden; opacity: 0 } }

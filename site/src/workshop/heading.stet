@@ -1,12 +1,14 @@
 // The top of the workshop, with the village's title and the reason for any refusal.
 import icons { Icon }
+import ../desk/copy_link { CopyLink }
 import ../making
 import ../village { Village }
 
 pub view Heading(village: Village) {
   <section class="heading">
     <div class="top">
-      <h2 tabindex="-1" autofocus>"Make a village"</h2>
+      <h2 tabindex="-1" autofocus>"Workshop"</h2>
+      <CopyLink/>
       <button class="primary" on.click={making.play_draft()}>
         <Icon name={icons.play}/>"Play"
       </button>

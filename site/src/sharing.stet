@@ -1,0 +1,54 @@
+// Copying a village's link, and opening one.
+import browser
+import router
+import widgets/toasts
+import ./link
+import ./making
+import ./play
+import ./save
+import ./wording
+
+// A link that the browser wouldn't put on the clipboard, for the maker to copy by hand.
+pub var uncopied: Text? = none
+
+pub fn forget_uncopied() { @uncopied = none }
+
+pub action copy_link() {
+  skip if running
+
+  id = copy play.shown.level_id
+  village = save.latest().kept.get(id) else {
+    toasts.show(wording.caught_up)
+    return
+  }
+
+  code = link.code_for(village) else {
+    toasts.show(wording.why_no_link(village), duration: 8s)
+    return
+  }
+
+  // A browser doesn't send what follows the # to any server.
+  address = "{window.location.origin}{window.location.pathname}#{code}"
+  if await Clipboard.write(address) {
+    toasts.show("Link copied, with a gold seal for {village.solution.size}.", kind: :success)
+  } else {
+    @uncopied = address
+  }
+}
+
+// Opens the link in the page's address, if there is one. Returns whether its village now shows.
+pub fn open_link() -> Bool {
+  code = router.fragment()
+  if code.is_empty() { return false }
+
+  // Otherwise a reload would open it again, wherever the player had gone since.
+  router.replace("/")
+  village = link.read(code) catch flaw {
+    making.tell(wording.link_refusal(flaw))
+    return false
+  }
+
+  is_kept = save.change(saved => saved.receive(village))
+  if is_kept { play.arrive() } else { making.tell("That link wasn't opened. {wording.no_room}") }
+  is_kept
+}

@@ -1,0 +1,238 @@
+import json
+import test_tabs { BrowserTab, css, open_blank_tab, open_tab, wait }
+import ./design
+import ./link { forged }
+import ./page_steps {
+  built, click_times, kept_postcards, make_last_orders, open_tray, open_village, open_with_save,
+  play_in_three, plot, post, promised, save_key, send, tally, wait_and_post,
+}
+import ./progress { Progress }
+import ./samples { last_orders, link_b }
+import ./saved_steps { finish_in_two, largest, made }
+
+with test_tabs
+
+fn copied(tab: BrowserTab) -> Text { page_steps.copy_link(tab) else panic("no link was copied") }
+
+fn has_no_link(tab: BrowserTab, why: Str) -> Bool {
+  page_steps.copy_link(tab) is none and tab.has_text(css(".toast"), why)
+}
+
+fn play_again(tab: BrowserTab) {
+  tab.click("Play it again")
+  tab.click("Clear it")
+}
+
+// "Last orders" with a gold seal for 3.
+fn link_a() -> Text { forged(6, "IV0IV7IK6") }
+
+test "a maker gets a link by finishing the village, with a gold seal for their fewest letters" {
+  set_time_limit(120s)
+  tab = make_last_orders()
+  expect has_no_link(tab, "must be finished first")
+  tab.click("Play")
+  wait_and_post(tab, 0, "E4")
+  expect built(tab, "E4") == "stable"
+  wait_and_post(tab, 7, "E4")
+  expect built(tab, "E4") == "ale" and has_no_link(tab, "must be finished first")
+  wait_and_post(tab, 6, "C3")
+  expect built(tab, "C3") == "table" and tab.is_focused("Copy link")
+  expect copied(tab) == "/#{link_a()}" and tab.is_visible("Link copied, with a gold seal for 3.")
+  play_again(tab)
+  wait_and_post(tab, 1, "E4")
+  wait_and_post(tab, 6, "C3")
+  expect copied(tab) == "/#{link_b}" and tally(tab) == "2 letters sent · gold seal for 2"
+  play_again(tab)
+  play_in_three(tab)
+  expect tab.is_visible("Built with 3 letters. It can be done with 2, for the gold seal.")
+  expect copied(tab) == "/#{link_b}"
+}
+
+test "a link adds its village unplayed, and resumes it, and another link is another village" {
+  set_time_limit(120s)
+  tab = open_tab("/#{link_b}")
+  tab.click("Mute")
+  expect tab.texts(css(".commission h2")) == ["Last orders"]
+  expect tally(tab) == "0 letters sent · gold seal for 2" and promised(tab) == []
+  expect tab.is_disabled("Undo") and tab.count(css(".hint")) == 0
+  tab.click(plot("E4"))
+  expect promised(tab) == ["STABLE"]
+  tab.click("Wait")
+  expect promised(tab) == ["ALE"]
+  post(tab)
+  tab.click("Album")
+  expect tab.has_text(css(".intro"), "found 1 of the 30 tiles")
+  tab.click("Close")
+
+  open_village(tab, "1. First post")
+  tab.visit("/#{link_b}")
+  expect built(tab, "E4") == "ale"
+  expect kept_postcards(tab) == ["Last orders: Received · gold seal for 2"]
+  tab.visit("/#{link_a()}")
+  expect tally(tab) == "0 letters sent · gold seal for 3" and built(tab, "E4") is none
+  play_in_three(tab)
+  expect tab.is_visible("Built with 3 letters, which earns the gold seal.")
+
+  tab.visit("/#{link_b}")
+  tab.click("Start over")
+  tab.click("Clear it")
+  play_in_three(tab)
+  expect tab.is_visible("Built with 3 letters. It can be done with 2, for the gold seal.")
+  expect kept_postcards(tab)
+    == ["Last orders: Received · gold seal for 2", "Last orders: Received · gold seal for 3"]
+  expect tab.count(css(".kept li:first-child [aria-label='red seal']")) == 1
+  expect tab.count(css(".kept li:last-child [aria-label='gold seal']")) == 1
+  tab.click(css(".postcard", showing: "1. First post"))
+  tab.reload()
+  expect tab.texts(css(".commission h2")) == ["1. First post"]
+}
+
+test "beating the maker earns gold, and leaves the link's gold seal as it was" {
+  set_time_limit(120s)
+  tab = open_tab("/#{link_a()}")
+  tab.click("Mute")
+  wait_and_post(tab, 1, "E4")
+  wait_and_post(tab, 6, "C3")
+  tab.visit("/#{link_a()}")
+  expect tab.is_visible("Built with 2 letters, which earns the gold seal.")
+  expect kept_postcards(tab) == ["Last orders: Received · gold seal for 3"]
+}
+
+fn open_finished() -> BrowserTab {
+  var progress = made("Last orders", last_orders())
+  finish_in_two(edit progress)
+  open_with_save(json.encode(progress))
+}
+
+test "a maker's own link adds a village, which can be copied but not edited" {
+  set_time_limit(120s)
+  tab = open_finished()
+  tab.visit(copied(tab))
+  expect tally(tab) == "0 letters sent · gold seal for 2"
+  expect not tab.is_visible("Edit") and not tab.is_visible("Copy link")
+  expect kept_postcards(tab)
+    == ["Last orders: Yours · gold seal for 2", "Last orders: Received · gold seal for 2"]
+  expect tab.texts(css(".kept .actions button")) == ["Copy", "Edit", "Delete", "Copy", "Delete"]
+  tab.click(css(".kept li:last-child [aria-label='Copy Last orders']"))
+  expect has_no_link(tab, "must be finished first")
+}
+
+test "a new title makes a new link, an edit takes the link away, and one that was sent stays" {
+  set_time_limit(120s)
+  title = "<b>Tea & 雨</b> #1?"
+  tab = open_finished()
+  sent = copied(tab)
+  tab.click("Edit")
+  tab.type("Title", "")
+  expect has_no_link(tab, "needs a title")
+  tab.type("Title", title)
+  friend = open_tab(copied(tab), browser: "friend")
+  expect friend.texts(css(".commission h2")) == [title] and friend.count(css("h2 b")) == 0
+  expect tally(friend) == "0 letters sent · gold seal for 2"
+
+  open_tray(tab, "Showers")
+  tab.type("Colour of row 4's shower", "Purple ←")
+  tab.click("Change it")
+  expect has_no_link(tab, "must be finished first")
+  tab.visit(sent)
+  expect tab.texts(css(".commission h2")) == ["Last orders"]
+  expect tab.count(css(".shower.from-west")) == 3 and tab.count(css(".shower.from-east")) == 0
+}
+
+test "a tab that missed an edit gives no link for the edited village" {
+  tab = open_finished()
+  var progress = json.decode<Progress>(tab.stored(:local, save_key) else "")
+  expect saved_steps.revise(edit progress, :paint(0, :pine)) == :changed
+  tab.store(:local, save_key, json.encode(progress), is_heard: false)
+  expect has_no_link(tab, "must be finished first") and built(tab, "A1") == "pine"
+}
+
+test "a village that took 31 letters says why it has no link" {
+  set_time_limit(120s)
+  expect has_no_link(open_with_save(json.encode(largest(31))), "Your best is 31 letters")
+}
+
+// A save as the last release wrote it, with village 1 finished in gold.
+const old_save = `{"level_id":"first_post","journals":{"first_post":{"letters":[`
+  + `{"word":"bridge","plot":23,"waits":2},{"word":"house","plot":16,"waits":3}],"waits":0}},`
+  + `"fewest_letters":{"first_post":2},"accidents":["ridge"]}`
+
+test "a bad link gets a notice until it's dismissed, and the save is the same text" {
+  set_time_limit(120s)
+  (code, why) = each(
+    (link_b[..link_b.size - 10], "it's damaged"),
+    ("%E0%A4%A", "it's damaged"),
+    (forged(6, "IV1"), "within its gold seal"),
+    (forged(3, "R11"), "within its gold seal"),
+    (forged(3, "R10T10"), "breaks the rules"),
+  )
+  before: Text? = each(some(old_save), none)
+  tab = open_blank_tab()
+  tab.store(:local, save_key, before)
+  tab.visit("/#{code}")
+  wait(1m)
+  expect tab.count(css(".toast"), showing: why) == 1 and tab.stored(:local, save_key) == before
+  expect tab.texts(css(".commission h2")) == ["1. First post"]
+  tab.click("OK")
+  expect tab.count(css(".toast")) == 0
+}
+
+test "a link that's opened on an unreadable save doesn't replace it untold or unkept" {
+  tab = open_blank_tab()
+  tab.store(:local, save_key, "zebra")
+  tab.visit("/#{link_b}")
+  expect tab.has_text(css(".toast"), "couldn't be read, so this is a new game")
+  expect tab.stored(:local, "{save_key}.unread") == "zebra"
+  expect tab.texts(css(".commission h2")) == ["Last orders"]
+}
+
+test "a copy of village 1 is finished, sent and deleted, and an old save is as it was" {
+  set_time_limit(120s)
+  tab = open_with_save(old_save)
+  tab.click("Villages")
+  tab.click("Copy 1. First post")
+  expect has_no_link(tab, "must be finished first") and built(tab, "F3") is none
+  expect kept_postcards(tab) == ["First post: Your draft"]
+    and tab.count(css(".kept .wax-seal")) == 0
+  tab.click("Close")
+  tab.click("Play")
+  click_times(tab, "Wait", 2)
+  send(tab, "bridge", "F3")
+  click_times(tab, "Wait", 3)
+  send(tab, "house", "H2")
+  expect tally(open_tab(copied(tab), browser: "friend")) == "0 letters sent · gold seal for 2"
+
+  tab.click("Villages")
+  tab.click("Delete First post")
+  expect tab.count(css(".kept .postcard")) == 1
+  tab.click("Delete it")
+  expect tab.count(css(".kept")) == 0 and tab.count(css(".postcard [aria-label='gold seal']")) == 1
+  tab.click("Close")
+  expect built(tab, "H2") == "house" and tally(tab) == "2 letters sent · gold seal for 2"
+  tab.click("Album")
+  expect tab.has_text(css(".intro"), "found 1 of the 30 tiles")
+}
+
+test "with 30 villages kept, a link that was received resumes, and a new one waits for room" {
+  set_time_limit(120s)
+  var progress = Progress()
+  expect progress.receive(link.read(link_b))
+  saved_steps.send(edit progress, 1, :stable, "E4")
+  for number in 2..=30 { expect progress.make("No. {number}", design.blank()) }
+  tab = open_with_save(json.encode(progress))
+  before = tab.stored(:local, save_key)
+  tab.visit("/#{link_a()}")
+  expect tab.has_text(css(".toast"), "keeps 30 villages") and tab.stored(:local, save_key) == before
+  tab.click("OK")
+  tab.visit("/#{link_b}")
+  expect built(tab, "E4") == "ale" and kept_postcards(tab).size == 30
+  tab.click("Delete No. 9")
+  tab.click("Delete it")
+  tab.visit("/#{link_a()}")
+  expect tally(tab) == "0 letters sent · gold seal for 3" and kept_postcards(tab).size == 30
+}
+
+test "two tabs that open the same link add one village" {
+  (first, second) = (open_tab("/#{link_b}"), open_tab("/#{link_b}"))
+  expect kept_postcards(first).size == 1 and kept_postcards(second).size == 1
+}
