@@ -1,8 +1,11 @@
 // Tests of a phone on its side.
+import json
 import test_tabs { BoundingBox, BrowserTab, becomes_true, css, open_blank_tab }
 import ./app
+import ./grid { address }
 import ./levels
 import ./page_steps { click_times, open_village, plot, post, promised, save_key }
+import ./saved_steps { largest, longest_title }
 import ./solutions
 
 with test_tabs
@@ -124,4 +127,29 @@ test "on a phone's side, notices and news cover none of the game" {
   for notices in [".toasts", "#notices"] {
     phone.expect_on_screen("{notices}, .tools, .board, .stamps, .envelope, .controls")
   }
+}
+
+test "the largest village's link fits 2,000 characters, and it's played with the game in sight" {
+  set_time_limit(300s)
+  finished = largest(30)
+  maker = page_steps.open_with_save(json.encode(finished), browser: "maker")
+  sent = page_steps.copy_link(maker) else panic("it has a link")
+  expect (maker.copied() else "").size <= 2000
+
+  phone = open_phone(667, 375)
+  tab = phone.tab
+  tab.visit(sent)
+  expect tab.texts(css(".commission h2")) == [longest_title]
+    and tab.count(css(".stamps button")) == 20
+  expect tab.count(css(".wish")) == 8 and not tab.overflows_horizontally(css("html, .commission"))
+  for letter in finished.journal(finished.level()).letters {
+    for _ in 0..letter.waits % 9 { tab.press("w") }
+    tab.click(css(".stamps button", text: letter.word.name))
+    tab.click(plot(address(letter.plot)))
+    phone.expect_game_in_sight()
+    post(tab)
+  }
+
+  phone.expect_on_screen(".board, .thanks")
+  expect tab.is_visible("Built with 30 letters, which earns the gold seal.")
 }

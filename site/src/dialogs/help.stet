@@ -34,9 +34,19 @@ pub view Help() {
         "Purple showers drift left, and take the last letter they can."
       </Example>
     </section>
+    <section>
+      <h3>"Make your own"</h3>
+      <p>
+        "In Villages, make a village from grass or from a copy of another. Finish it in at most 30 "
+        "letters, and Copy link gives you a link to post to a friend. Their gold seal is for your "
+        "fewest letters."
+      </p>
+    </section>
     <section class="keys">
       <h3>"Keys"</h3>
-      <p>"On the map, the arrow keys move from plot to plot."</p>
+      <p>
+        "On the map, the arrow keys move from plot to plot. In the workshop, Enter presses one."
+      </p>
       <shortcuts.Sheet commands={keys.commands}/>
     </section>
   </div>

@@ -1,4 +1,6 @@
-.make { min-height: 44px; margin-bottom: 16px }
+.make { display: flex; align-items: center; gap: 14px; margin-bottom: 16px }
+.make button { flex: none; min-height: 44px }
+.make p { margin: 0; font-size: 14px; line-height: 1.25; color: var(--faded-ink) }
 h3 { margin: 22px 0 12px; font: 700 20px var(--font-heading) }
 h3 small { font-weight: 400; color: var(--faded-ink) }
 

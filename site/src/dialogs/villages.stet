@@ -20,9 +20,12 @@ pub view Villages(on.leave) {
     if making.make(title, start) { on.leave() }
   }
 
-  <button class="primary make" on.click={make("", design.blank())}>
-    <Icon name={icons.plus}/>"Make a village"
-  </button>
+  <div class="make">
+    <button class="primary" on.click={make("", design.blank())}>
+      <Icon name={icons.plus}/>"Make a village"
+    </button>
+    <p>"Start from grass, or press Copy under any village to start from that."</p>
+  </div>
   <ul>
     for level in levels.all key level.id {
       name = levels.heading(level)

@@ -1,4 +1,4 @@
-.heading { display: grid; gap: 8px }
+.heading { display: grid; grid-template-columns: minmax(0, 1fr); gap: 8px }
 .top { display: flex; justify-content: end; align-items: center; gap: 6px }
 h2 { flex: 1; min-width: 0; margin: 0; outline: none; font: 700 22px/1.2 var(--font-heading) }
 .top :global(button:not(.primary)) { background: var(--paper); box-shadow: var(--lift) }

@@ -15,6 +15,7 @@ import ../words { Word }
 pub view Trays(design: Design) {
   <tabs.Tabs
     id="trays"
+    class="parts"
     aria-label="Parts of the village"
     items={Tray.all}
     selected={making.tray}
