@@ -67,3 +67,29 @@ test "a result that nobody could get earns no seal, and doesn't stand in the way
   tab.click("Villages")
   expect tab.count(css(".postcard [aria-label='gold seal']")) == 1
 }
+
+fn with_kept(stock: Str, wishes: Str, is_received: Bool) -> Text {
+  map = json.encode(List.filled(54, "grass"))
+  `{"level_id": "kept-1", "kept": {"kept-1": {"title": "Edited", "is_received": `
+    + "{is_received}"
+    + `, "design": {"post_office": 28, "map": `
+    + "{map}, \"stock\": {stock}, \"wishes\": {wishes}"
+    + "}}}}"
+}
+
+test "a kept village that breaks the rules for making one makes the save unreadable" {
+  is_broken = each(true, false)
+  wish = json.fill(`[{"word": "pine", "plot": ?}]`, if is_broken { 28 } else { 29 })
+  tab = open_with(with_kept(`["pine"]`, wish, false))
+  expect tab.count(css(".toast"), showing: "couldn't be read") == Int(is_broken)
+  expect tab.texts(css(".commission h2")) == [if is_broken { "1. First post" } else { "Edited" }]
+}
+
+test "a received village with nothing to post gives way to the first, and can be deleted" {
+  tab = open_with(with_kept("[]", "[]", true))
+  expect tab.texts(css(".commission h2")) == ["1. First post"]
+  tab.click("Villages")
+  tab.click("Delete Edited")
+  tab.click("Delete it")
+  expect tab.count(css(".kept")) == 0
+}

@@ -160,3 +160,8 @@ test "a shower's start, colour and length can be set, and it can be removed" {
   expect saved_design(tab)?.showers == [shower("I5", 9, :east)]
   expect tab.count(css(".shower.from-west")) == 0 and tab.count(css(".shower.from-east")) == 3
 }
+
+test "random clicking in the workshop breaks nothing" {
+  set_time_limit(120s)
+  make_last_orders().run_random_steps(120)
+}
