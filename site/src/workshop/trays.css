@@ -47,6 +47,6 @@ li { margin: 0 }
 @media (min-width: 560px) and (max-width: 960px) and (max-height: 450px) {
   .tray { height: calc(100dvh - 13.5rem); max-height: none }
   .parts { gap: 12px }
-  .showers li { gap: 3px; padding-inline: 4px 0 }
-  .showers select { padding-inline: 5px 20px; background-position: right 3px center }
+  .showers li { grid-template-columns: 3fr 4.6fr 2.6fr auto; gap: 3px; padding-inline: 4px 0 }
+  .showers select { padding-inline: 4px 26px }
 }
