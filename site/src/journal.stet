@@ -104,7 +104,7 @@ spec fn can_post(level: Level, game: Game, letter: Letter) -> Bool {
 
 // A replay passes over a letter that couldn't have been posted, but this doesn't.
 pub fn is_solution(level: Level, letters: [Letter]) -> Bool {
-  claim not result or solves(level, letters)
+  claim result == solves(level, letters)
 
   var game = level.start()
   for at, letter in letters {

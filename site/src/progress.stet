@@ -366,13 +366,17 @@ pub fn Progress.retitle(edit self, id: Str, title: Str) fails TitleFault {
 }
 
 pub fn Progress.album(self) -> List<Word> {
-  claim every word in result { @knows(word) }
+  claim every word: Word { result.has(word) == @knows(word) }
 
   Word.all.filter(word => @knows(word))
 }
 
 // Whether the village that the player is in has letters or a seal.
 pub fn Progress.has_work(self) -> Bool {
+  claim result or every level: Level {
+    level.id != @level_id or (@journal(level).letters.is_empty() and @seal(level) is none)
+  }
+
   (@journals.get(@level_id)?.letters.size else 0) > 0 or @fewest_letters.has(@level_id)
 }
 
@@ -384,7 +388,14 @@ pub fn Progress.revise_as_seen(edit self, seen: Progress, change: Edit, may_clea
     fails Fault {
   claim (succeeds and result == :changed) or identical(self, old self)
   claim may_clear or not old @has_work() or identical(self, old self)
-  claim old self == seen or (succeeds and result == :out_of_date)
+  claim (old self != seen) == (succeeds and result == :out_of_date)
+  claim if old self == seen
+      and (may_clear or not old @has_work())
+      and old @own_village() is some(before)
+      and design.edited(before.design, change, old @album()) returns next {
+    succeeds and @own_village()?.design == next
+  }
+
   claim keeps_all_but(old self, @level_id, self) and @level_id == old @level_id
   claim @accidents == old @accidents
   claim if succeeds and result == :changed {

@@ -40,6 +40,8 @@ pub fn Village.is_playable(self) -> Bool {
 
 // The village as it's played, with its progress filed under `id`.
 pub fn Village.level(self, id: Str) -> Level {
+  // So no village that a link or a save can hold breaks what a level has to be.
+  claim never panics
   claim result.id == id and result.title == @title and result.hint is none
   claim result.land == @design.land() and result.showers == @design.showers
   claim result.stock == @design.stock and result.wishes == @design.wishes
@@ -70,7 +72,9 @@ pub fn Village.is_solved(self) -> Bool {
 // Keeps a finish if it's the maker's shortest. The letters are tried on this very design, so ones
 // that finished it before an edit don't count.
 pub fn Village.record(edit self, letters: [Letter]) {
+  spec offered = Village { ..old self, solution: without_laps(letters) }
   claim is_same_or_bettered(old self, self)
+  claim @is_received or not offered.is_solved() or (@is_solved() and @solution.size <= letters.size)
 
   if @is_received or (@is_solved() and @solution.size <= letters.size) { return }
   bettered = Village { ..self, solution: without_laps(letters) }
