@@ -9,6 +9,9 @@ Pick a word and a plot, and the envelope shows what will arrive. **Wait** lets t
 and **Post it** sends the carrier. Build every blueprint to finish a village, and use few enough
 letters for a gold seal. Progress is saved in the browser. "How to play" lists the keys.
 
+In **Villages** you can also make a village of your own, from grass or from a copy. Once you've
+finished it, **Copy link** gives a link that holds the whole village, to post to a friend.
+
     stet run --watch    # serves it at http://127.0.0.1:8080
     stet prove          # proves its claims
     stet test           # runs its tests, some of them in Chromium
@@ -43,7 +46,7 @@ These were decided here, where it's silent:
   two words lead to, is drawn twice. An arrow is blue or purple if only that shower does the
   soaking, and grey if either does. A screen reader hears "In a blue shower, steam soaks into", with
   "the 5-letter word" in place of a word that hasn't been found.
-- The dotted route shows across the clouds. Tiles and blueprints still stand on top of it.
+- The dotted route shows across the clouds.
 - Waiting and Undo are free. Undo leaves the album and the seals as they are. There's no Redo, so
   holding U takes back only one letter.
 - Start over and Play it again can't be undone, so they ask first.
@@ -101,10 +104,15 @@ These were decided here:
 - A link holds the maker's letters, which is how it shows that the village can be finished, and its
   gold seal is for as many as it holds. The page never shows them, but they aren't encrypted.
 - The village comes after the link's `#`, which a browser doesn't send to a server. The page takes
-  it off the address once it's been opened or refused.
+  it off the address once it's been opened or refused. The longest is 1,817 characters, which leaves
+  180 for the page's own address.
+- A notice of a refused link, or of having no room, stays until it's dismissed or the next replaces
+  it. If the browser won't copy a link, the page shows it to be copied by hand.
 - Whether a village is being edited is saved, as the choice of village is. So a reload comes back
-  to it, and every tab shows the same. In a tab that has missed another tab's move, an edit and
-  Delete do nothing but catch up, and say so.
+  to it, and every tab shows the same. In a tab that has missed another tab's move, Delete and any
+  edit but the title's do nothing but catch up, and say so.
+- These villages are in the same save as the rest. One that's been edited there to break the rules
+  for a map, showers, stock or blueprints makes the save unreadable.
 
 ## What's proved
 
@@ -142,30 +150,64 @@ Each of these holds for any map, weather, word and save, provided that the call 
   gains the word that was built and no other, and counts each accident once. Finishing earns gold
   within par, and otherwise red, unless the village has gold already. Wait, Undo and Start over
   change neither.
+- **A design** (design.stet, village.stet). It has one post office, on bare grass, at most one
+  shower to a row, only stamps in its stock, and at most 8 blueprints, each on its own plot without
+  scenery, the post office or that very tile. Its level has just that map, those showers, that stock
+  and those blueprints, and no hint. An edit adds a blueprint only for a word in the album.
+- **Editing** (progress.stet, app.stet). An edit that changes a design clears that village's
+  letters, seal and solution, and nothing of any other. If it has letters or a seal, that's only
+  after the player has said yes. A received village is never edited. A new title changes only the
+  title. A letter or an edit does nothing unless the save is the one that was shown.
+- **Opening a link** (link.stet, journal.stet, progress.stet). Every village that opens, whoever
+  wrote the link, is within the limits, and has a gold seal for 1 to 30 letters. That many can be
+  posted in it, one after another, and finish it. The page checks this for each link, by playing the
+  link's letters, and what's proved is that the check is right and can't be gone round. Different
+  codes open as different villages, and one that's been received is resumed and not added again.
+- **Giving a link** (link.stet, village.stet). There's one just if the village can be played, its
+  title is within the limits, and its recorded solution finishes this very design in at most 30
+  letters. Play replaces a solution only by a shorter one, and never in a received village. That a
+  link opens as exactly that village is checked on every call, by reading it back before it's given.
+- **Keeping** (progress.stet, app.stet). Making or receiving adds one unplayed village, and is
+  refused just if 30 are kept. Neither of those nor deleting changes another village, its letters,
+  its best result or the album. A village is deleted only after the player has said yes, and only if
+  the save is the one that was shown.
 
-Two things that those proofs rely on are checked as the page is built: that each level lists all of
-its scenery, and that each blueprint has its own plot and starts unbuilt. The compiler also checks
+Two things that those proofs rely on are checked for the ten villages as the page is built, and
+proved for the ones that players make: that each level lists all of its scenery, and that each
+blueprint has its own plot and starts unbuilt. The compiler also checks
 that only `save.change` and the Mute button write to the browser's storage.
 
 ## What's only tested
 
-The proofs stop at `Progress` and the village that it replays. Apart from the question before Start
-over, they don't cover play.stet, the views or the browser's storage. Nor do they show that the
-search for a route ends, or never panics.
+The proofs stop at `Progress` and the village that it replays. Apart from the questions before
+Start over, an edit and Delete, they don't cover the page's state, the views or the browser's
+storage. Nor do they show that the search for a route ends, or never panics.
 
 - That the page passes the proved functions the save, the word and the plot that it showed, and
   draws what they return. Page tests read back the envelope, the route, the drops, the showers, the
   carrier's walk, the tiles and where they're drawn, and play all ten villages to a gold seal.
 - Which letters are shown as washed off, and that no shower moves by the clock.
-- That the album's arrows are just the 32 soakings, both as they're drawn and as they're labelled
-  for a screen reader, and that it fits 360 pixels. Nobody has tried it with a real screen reader.
+- That the album's arrows are just the 32 soakings, each with the right shower, both as they're
+  drawn and as they're labelled for a screen reader, and that it fits 360 pixels. Nobody has tried
+  it with a real screen reader. The colours themselves, and the route over the clouds, were checked
+  by eye.
+- That each edit does what its control says, that a refusal gives the right reason, that a tile is
+  on its proper ground, and that a copy is its village as it starts.
+- That a maker's finish is recorded as the solution, and that a new village's id is never that of
+  one of the ten or the open country.
+- That reading a link back never fails, on random villages, on copies of the ten and on the largest.
+  That a link fits 2,000 characters, that one that's cut short or has a character changed is
+  refused, and that a refusal leaves the save's text as it was. link.tests records one link, and the
+  numbers that links give to words.
+- That a village can be made by keyboard alone, and by touch at 390x700 and 667x375.
 - That the album's recipes work, and that a key that's held down costs at most one letter.
 - What happens on a reload, with two tabs that miss each other's moves, with full storage and with a
   damaged or edited save. Two tabs that save within milliseconds can still lose a move.
 - That an unreadable save is told of and kept exactly, whichever move replaces it, and whether or
   not the tab heard of it. Sessions of damage, moves and reloads are drawn at random.
 - That the game stays in sight at 844x390 and 667x375, through all ten villages and with each of the
-  open country's stamps. That's in Chromium with a touch screen emulated, and not on a real phone.
+  open country's stamps, and at 667x375 through the largest village that can be made. That's in
+  Chromium with a touch screen emulated, and not on a real phone.
 - That the lowest toll is the rule for ties as it's worded above, and is the route that the first
   release took. Both are compared with slower searches, on random maps.
 - That the first release's saves give the same villages. saves.tests records two of them, every
@@ -174,7 +216,8 @@ search for a route ends, or never panics.
   their neighbours.
 
 No test says that a gold seal's number of letters is the fewest possible, only that it's enough.
-The drawings were checked by eye, and nobody has listened to the sounds.
+The drawings were checked by eye, as was the dialog for a link that the browser won't copy, and
+nobody has listened to the sounds.
 
 ## The code
 
@@ -184,16 +227,18 @@ All of it is in site/src.
 |-|-|
 | words, grid, land, route, weather, delivery, game | The rules, with no vars or views |
 | level, levels, journal, progress | The villages, and what's saved |
+| design, village, link | Villages that players make, and how they're sent |
 | trip, wording, families | What the page acts out and says |
-| play, save, keys, sound | The page's state |
-| app, map/, desk/, dialogs/ | The views, each with its style sheet |
+| play, making, sharing, save, keys, sound | The page's state |
+| app, map/, desk/, dialogs/, workshop/ | The views, each with its style sheet |
 | art/ | The drawings, whose paints are in site/paints.css |
 
-To add a word, give it a row in words.stet, and the compiler will ask for its drawing. A save holds
-moves and not villages, so a new word or a changed map can alter a saved village. saves.tests fails
-if it changes a soaking or a level.
+To add a word, give it a row at the end of the table in words.stet, since links know a word by its
+place, and the compiler will ask for its drawing. A save holds moves and not villages, so a new word
+or a changed map can alter a saved village, or spoil a link's solution. saves.tests fails if it
+changes a soaking or a level.
 
-The page uses Stet's look, icons, dialogs, toasts and shortcuts. It leaves out extra/undo, whose
+The page uses Stet's look, icons, dialogs, toasts, tabs and shortcuts. It leaves out extra/undo, whose
 history isn't saved, since here Undo outlasts a reload; extra/zoomable, since the whole map fits a
 phone; extra/tree_view, which draws an outline of rows that fold, where the album needs pictures
 joined by arrows; and tooltips, since the album's captions have to work by touch.
