@@ -148,8 +148,8 @@ Each of these holds for any map, weather, word and save, provided that the call 
   The count of waits can't overflow.
 - **The album and the seals** (progress.stet). A new game has no seals and no accidents. The album
   gains the word that was built and no other, and counts each accident once. Finishing earns gold
-  within par, and otherwise red, unless the village has gold already. Wait, Undo and Start over
-  change neither.
+  within par or if there's no par yet, and otherwise red, unless the village has gold already. Wait,
+  Undo and Start over change neither.
 - **A design** (design.stet, village.stet). It has one post office, on bare grass, at most one
   shower to a row, only stamps in its stock, and at most 8 blueprints, each on its own plot without
   scenery, the post office or that very tile. Its level has just that map, those showers, that stock
@@ -167,10 +167,10 @@ Each of these holds for any map, weather, word and save, provided that the call 
   title is within the limits, and its recorded solution finishes this very design in at most 30
   letters. Play replaces a solution only by a shorter one, and never in a received village. That a
   link opens as exactly that village is checked on every call, by reading it back before it's given.
-- **Keeping** (progress.stet, app.stet). Making or receiving adds one unplayed village, and is
-  refused just if 30 are kept. Neither of those nor deleting changes another village, its letters,
-  its best result or the album. A village is deleted only after the player has said yes, and only if
-  the save is the one that was shown.
+- **Keeping** (progress.stet, app.stet). Making a village, or receiving a new one, adds it unplayed,
+  and is refused just if 30 are kept. Neither of those nor deleting changes another village, its
+  letters, its best result or the album. A village is deleted only after the player has said yes,
+  and only if the save is the one that was shown.
 
 Two things that those proofs rely on are checked for the ten villages as the page is built, and
 proved for the ones that players make: that each level lists all of its scenery, and that each
@@ -241,4 +241,6 @@ changes a soaking or a level.
 The page uses Stet's look, icons, dialogs, toasts, tabs and shortcuts. It leaves out extra/undo, whose
 history isn't saved, since here Undo outlasts a reload; extra/zoomable, since the whole map fits a
 phone; extra/tree_view, which draws an outline of rows that fold, where the album needs pictures
-joined by arrows; and tooltips, since the album's captions have to work by touch.
+joined by arrows; combobox and its MultiSelect, since a maker picks stamps and blueprints by their
+pictures, without a phone's keyboard over the map; and tooltips, since the album's captions have to
+work by touch.
