@@ -66,13 +66,15 @@ These were decided here, where it's silent:
 - On a phone on its side, the whole map, the envelope, Wait and Post it are in sight together, and
   the page doesn't scroll. The brief and the stamps scroll by themselves, and notices go over the
   brief. That layout is for any window from 560 to 960 pixels wide and up to 450 high.
+- At 390x700 and at 1280x720, the whole map, the envelope, Wait and Post it are in sight together,
+  in any village.
 - The first release let a letter replace an old boat. Such a save gets its boat back, and that
   letter builds nothing, but takes as long as it did. So later letters arrive as they did, unless
   one crossed what it built. That one may build nothing, and those after it may meet other weather.
 
 ### Villages that players make
 
-These come from the ticket that added them:
+These come from the tickets:
 
 - A village has a title of up to 40 characters, exactly one post office, at most one shower to a
   row, any of the 20 stamps, and up to 8 blueprints. Bridges and boats stand on rivers, and all else
@@ -80,13 +82,19 @@ These come from the ticket that added them:
   own plot, without scenery, the post office or that very tile. An edit that breaks these is
   refused with the reason, and so is playing without a title, a stamp and a blueprint.
 - Every rule above holds in these villages. They have no hint.
-- Changing the map, showers, stock or blueprints clears the village's letters and seal, and asks
-  first if it has either. Changing the title clears nothing.
+- Decorating is painting that changes a plot's scenery and nothing else: putting it on bare ground,
+  swapping it, or taking it away and leaving the same ground. It clears nothing and asks nothing.
+  The letters, what they built, the weather, Undo and the seal stay, and the link has the new
+  scenery and the same gold seal. It changes no other village. The workshop says that it's free.
+- Any other change to the map, showers, stock or blueprints clears the village's letters, seal and
+  link, and asks first if it has any of them. Changing the title clears nothing.
 - Copy link needs a finish in at most 30 letters. The gold seal is for the maker's fewest. A link
   has at most 2,000 characters, and opens as exactly the village that its maker finished.
 - Every village that opens from a link can be finished within its gold seal. A link that's damaged,
   breaks a limit or doesn't show that is refused with a notice, and the save is untouched.
 - Opening a link adds its village, or resumes it. A received village can be copied, but not edited.
+  Its brief says that the builder makes whatever arrives, that rain washes letters off, and that it
+  can pay to wait.
 - A browser keeps 30, and drops none to make room. Deleting one asks first. Making, receiving or
   deleting a village never changes another, its progress, its seal or the album.
 
@@ -97,6 +105,10 @@ These were decided here:
   that's all spaces counts as no title.
 - Painting replaces what's on a plot. Grass and River leave it bare, and Post office moves the one
   that there is. A bridge or a boat needs the river to be there first.
+- Decorating is refused on a plot that one of the village's letters was posted to, or one of its
+  best finish's, even after Start over. Scenery there would turn that letter away, and so cost what
+  it built, or the link. Undo frees the first kind of plot. A shorter finish that does without it,
+  or an edit that clears the village, frees the second.
 - An edit that changes nothing clears nothing. A blueprint that came with a copy can't be put back
   once it's removed, unless its word is in the album.
 - A maker's first finish earns gold, even in over 30 letters, and a finish in fewer lowers the
