@@ -25,6 +25,8 @@ pub table Patch | ground: Ground | tile: Word? | is_scenery: Bool {
   ridge         | :grass         | :ridge      | true
 }
 
+fn Patch.is_bare_or_scenery(self) -> Bool { @tile is none or @is_scenery }
+
 // A sketch may break the rules, and a design is one that doesn't.
 pub data Sketch {
   map: List<Patch>,
@@ -48,6 +50,8 @@ pub table Fault       | reason: Str {
   wish_on_scenery     | "A blueprint can't share a plot with scenery."
   wish_already_built  | "A blueprint can't share a plot with the very tile that it asks for."
   not_in_album        | "A blueprint has to be for a word in your album."
+  in_best_finish      | "Your best finish builds on that plot, and your seal depends on it."
+  built_on            | "One of your letters has built on that plot. Undo that letter first."
 }
 
 // The first rule that the sketch breaks.
@@ -134,6 +138,14 @@ pub type Edit =
   | toggle_stamp(Word)
   | add_wish(Wish)
   | remove_wish(Wish)
+
+// The plot that an edit decorates, if it would change nothing but that plot's scenery.
+pub fn decorated_plot(design: Design, change: Edit) -> Plot? {
+  :paint(plot, patch) = change else return none
+  was = design.map[plot]
+  if was.ground != patch.ground { return none }
+  if was.is_bare_or_scenery() and patch.is_bare_or_scenery() { plot } else { none }
+}
 
 // What an edit would make of a design, for a maker whose album has these words.
 pub fn edited(design: Design, change: Edit, album: [Word]) -> Design fails Fault {

@@ -9,6 +9,10 @@ import ./words { Word }
 // `waits` is how long the player waited before posting it.
 pub data Letter { word: Word, plot: Plot, waits: u32 }
 
+pub fn posts_to(letters: [Letter], plot: Plot) -> Bool {
+  letters.any(letter => letter.plot == plot)
+}
+
 // `waits` is how long the player has waited since the last letter.
 pub data Journal { letters: List<Letter> = [], waits: u32 = 0 }
 

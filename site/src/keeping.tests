@@ -80,14 +80,14 @@ test "a finish in a tab that missed an edit doesn't count for the edited village
   // The same two letters would finish the edited village too.
   other.store(:local, save_key, tab.stored(:local, save_key))
   other.click("Edit")
-  put(other, "pine", "A1")
+  put(other, "lane", "A1")
   other.click("Change it")
   other.click("Play")
   miss_moves(tab, other)
   expect tab.is_visible("That's the plan!")
   tab.click("Post it")
   expect tab.stored(:local, save_key) == other.stored(:local, save_key)
-  expect built(tab, "A1") == "pine" and tab.texts(css(".tally")) == ["0 letters sent"]
+  expect built(tab, "A1") == "lane" and tab.texts(css(".tally")) == ["0 letters sent"]
 }
 
 test "an edit in a tab that missed a letter doesn't clear it unasked" {
@@ -96,7 +96,7 @@ test "an edit in a tab that missed a letter doesn't clear it unasked" {
   tab.click("Edit")
   wait_and_post(other, 1, "E4")
   miss_moves(tab, other)
-  put(tab, "pine", "A1")
+  put(tab, each("pine", "lane"), "A1")
   expect tab.stored(:local, save_key) == other.stored(:local, save_key)
   expect built(tab, "E4") == "ale" and tab.has_text(css(".toast"), "nothing was changed")
 }

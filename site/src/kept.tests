@@ -36,7 +36,7 @@ test "the gold seal is for the maker's fewest letters" {
   start_over(edit progress)
   finish_in_three(edit progress)
   expect progress.kept == best and progress.seal(progress.level()) == :gold
-  expect revise(edit progress, :paint(0, :pine)) == :changed and progress.level().par is none
+  expect revise(edit progress, :paint(0, :lane)) == :changed and progress.level().par is none
 }
 
 test "a finish from before an edit doesn't count for the edited village" {
@@ -44,7 +44,7 @@ test "a finish from before an edit doesn't count for the edited village" {
   send(edit progress, 1, :stable, "E4")
   for _ in 0..6 { progress.pause(progress.level(), :wait) }
   seen = copy progress
-  expect revise(edit progress, :paint(0, :pine)) == :changed
+  expect revise(edit progress, :paint(0, :lane)) == :changed
   edited = copy progress
   expect progress.post_as_seen(seen, seen.level(), :stable, plot_at("C3")) is none
   expect progress == edited
@@ -87,7 +87,7 @@ test "a new title clears nothing, and an edit clears the letters and the seal on
 test "an edit has to be allowed if there's only a letter, or only a seal, but not for waits" {
   var progress = made("Last orders", last_orders())
   progress.pause(progress.level(), :wait)
-  expect revise(edit progress, :paint(0, :pine), may_clear: false) == :changed
+  expect revise(edit progress, :paint(0, :lane), may_clear: false) == :changed
   expect progress.game(progress.level()).time == 0
   if each(true, false) {
     send(edit progress, 0, :stable, "E4")
@@ -96,7 +96,7 @@ test "an edit has to be allowed if there's only a letter, or only a seal, but no
     start_over(edit progress)
   }
 
-  expect revise(edit progress, :paint(0, :bush), may_clear: false) == :would_clear
+  expect revise(edit progress, :paint(0, :arcade), may_clear: false) == :would_clear
 }
 
 test "a blueprint is chosen from the save's own album" {

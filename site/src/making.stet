@@ -13,7 +13,7 @@ import ./wording
 import ./words { Word }
 
 pub table Tray | label: Str   | instruction: Str {
-  map          | "Map"        | "Choose something, and press a plot to put it there."
+  map          | "Map"        | "Choose something, and press a plot to put it there. Scenery is free to change."
   showers      | "Showers"    | "Press a plot to start a shower there. A row can have one."
   stock        | "Stock"      | "Choose the stamps that can be posted in this village."
   blueprints   | "Blueprints" | "Choose a word from your album, and press the plot that should have it."

@@ -5,7 +5,7 @@ import ./delivery { Delivery }
 import ./design { Design, Edit, Fault }
 import ./game { Game, is_delivered }
 import ./grid { Plot }
-import ./journal { Change, Journal, Letter, Pause, is_added, is_changed, solves }
+import ./journal { Change, Journal, Letter, Pause, is_added, is_changed, posts_to, solves }
 import ./level { Level }
 import ./levels
 import ./link
@@ -380,10 +380,10 @@ pub fn Progress.has_work(self) -> Bool {
   (@journals.get(@level_id)?.letters.size else 0) > 0 or @fewest_letters.has(@level_id)
 }
 
-pub type Revision = changed | unchanged | would_clear | out_of_date
+pub type Revision = changed | decorated | unchanged | would_clear | out_of_date
 
-// Edits the player's own village, which then has to be finished again. Unless `may_clear`, that
-// isn't done if it has letters or a seal.
+// Edits the player's own village. After any edit but decorating, it has to be finished again, and
+// unless `may_clear`, such an edit isn't made if it has letters or a seal.
 pub fn Progress.revise_as_seen(edit self, seen: Progress, change: Edit, may_clear: Bool) -> Revision
     fails Fault {
   claim (succeeds and result == :changed) or identical(self, old self)
@@ -412,8 +412,16 @@ pub fn Progress.revise_as_seen(edit self, seen: Progress, change: Edit, may_clea
   village = @own_village() else return :unchanged
   next = design.edited(village.design, change, @album())
   if next == village.design { return :unchanged }
-  if @has_work() and not may_clear { return :would_clear }
   id = copy @level_id
+  if design.decorated_plot(village.design, change) is some(plot) {
+    // Letters are replayed on the new map, where scenery would turn one away from its plot.
+    if posts_to(village.solution, plot) { fail Fault.in_best_finish }
+    if @journals.get(id) is some(played) and posts_to(played.letters, plot) { fail Fault.built_on }
+    @kept[id] = Village { ..village, design: next }
+    return :decorated
+  }
+
+  if @has_work() and not may_clear { return :would_clear }
   @kept[id] = Village { title: village.title, design: next }
   @forget_play(id)
   :changed

@@ -142,9 +142,9 @@ test "a new title makes a new link, an edit takes the link away, and one that wa
 test "a tab that missed an edit gives no link for the edited village" {
   tab = open_finished()
   var progress = json.decode<Progress>(tab.stored(:local, save_key) else "")
-  expect saved_steps.revise(edit progress, :paint(0, :pine)) == :changed
+  expect saved_steps.revise(edit progress, :paint(0, :lane)) == :changed
   tab.store(:local, save_key, json.encode(progress), is_heard: false)
-  expect has_no_link(tab, "must be finished first") and built(tab, "A1") == "pine"
+  expect has_no_link(tab, "must be finished first") and built(tab, "A1") == "lane"
 }
 
 test "a village that took 31 letters says why it has no link" {
