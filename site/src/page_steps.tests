@@ -1,5 +1,8 @@
 // Steps and questions that the page's tests share.
+import json
 import test_tabs { BrowserTab, css, open_blank_tab, role }
+import ./samples { last_orders }
+import ./saved_steps { finish_in_two, made }
 
 pub const save_key = "rain-on-the-plans"
 
@@ -76,6 +79,13 @@ pub fn make_last_orders() -> BrowserTab {
   tab
 }
 
+// "Last orders" as it is when it gives link B.
+pub fn open_finished_in_two() -> BrowserTab {
+  var progress = made("Last orders", last_orders())
+  finish_in_two(edit progress)
+  open_with_save(json.encode(progress))
+}
+
 // The ticket's first way to finish "Last orders".
 pub fn play_in_three(tab: BrowserTab) {
   wait_and_post(tab, 0, "E4")
@@ -107,6 +117,12 @@ pub fn copy_link(tab: BrowserTab) -> Text? {
   tab.click("Copy link")
   (_, code) = (try tab.copied()).cut('#')
   "/#{try code}"
+}
+
+pub fn copied(tab: BrowserTab) -> Text { copy_link(tab) else panic("no link was copied") }
+
+pub fn has_no_link(tab: BrowserTab, why: Str) -> Bool {
+  copy_link(tab) is none and tab.has_text(css(".toast"), why)
 }
 
 pub fn tally(tab: BrowserTab) -> Text { tab.texts(css(".tally")).join("") }

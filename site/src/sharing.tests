@@ -3,20 +3,15 @@ import test_tabs { BrowserTab, css, open_blank_tab, open_tab, wait }
 import ./design
 import ./link { forged }
 import ./page_steps {
-  built, click_times, kept_postcards, make_last_orders, open_tray, open_village, open_with_save,
-  play_in_three, plot, post, promised, save_key, send, tally, wait_and_post,
+  built, click_times, copied, has_no_link, kept_postcards, make_last_orders, open_finished_in_two,
+  open_tray, open_village, open_with_save, play_in_three, plot, post, promised, save_key, send,
+  tally, wait_and_post,
 }
 import ./progress { Progress }
-import ./samples { last_orders, link_b }
-import ./saved_steps { finish_in_two, largest, made }
+import ./samples { link_b }
+import ./saved_steps { largest }
 
 with test_tabs
-
-fn copied(tab: BrowserTab) -> Text { page_steps.copy_link(tab) else panic("no link was copied") }
-
-fn has_no_link(tab: BrowserTab, why: Str) -> Bool {
-  page_steps.copy_link(tab) is none and tab.has_text(css(".toast"), why)
-}
 
 fn play_again(tab: BrowserTab) {
   tab.click("Play it again")
@@ -98,15 +93,9 @@ test "beating the maker earns gold, and leaves the link's gold seal as it was" {
   expect kept_postcards(tab) == ["Last orders: Received · gold seal for 3"]
 }
 
-fn open_finished() -> BrowserTab {
-  var progress = made("Last orders", last_orders())
-  finish_in_two(edit progress)
-  open_with_save(json.encode(progress))
-}
-
 test "a maker's own link adds a village, which can be copied but not edited" {
   set_time_limit(120s)
-  tab = open_finished()
+  tab = open_finished_in_two()
   tab.visit(copied(tab))
   expect tally(tab) == "0 letters sent · gold seal for 2"
   expect not tab.is_visible("Edit") and not tab.is_visible("Copy link")
@@ -120,7 +109,7 @@ test "a maker's own link adds a village, which can be copied but not edited" {
 test "a new title makes a new link, an edit takes the link away, and one that was sent stays" {
   set_time_limit(120s)
   title = "<b>Tea & 雨</b> #1?"
-  tab = open_finished()
+  tab = open_finished_in_two()
   sent = copied(tab)
   tab.click("Edit")
   tab.type("Title", "")
@@ -140,7 +129,7 @@ test "a new title makes a new link, an edit takes the link away, and one that wa
 }
 
 test "a tab that missed an edit gives no link for the edited village" {
-  tab = open_finished()
+  tab = open_finished_in_two()
   var progress = json.decode<Progress>(tab.stored(:local, save_key) else "")
   expect saved_steps.revise(edit progress, :paint(0, :lane)) == :changed
   tab.store(:local, save_key, json.encode(progress), is_heard: false)

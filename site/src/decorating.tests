@@ -1,0 +1,174 @@
+// Tests of decorating a village on the page.
+import json
+import test_tabs { BrowserTab, css, open_tab }
+import ./app
+import ./page_steps {
+  built, click_times, copied, has_no_link, kept_postcards, open_finished_in_two, open_village,
+  open_with_save, plot, promised, put, refusal, save_key, send, tally, wait_and_post,
+}
+import ./samples { last_orders, link_b }
+import ./saved_steps { made }
+
+with test_tabs
+
+const question = "Change this village?"
+const gold_for_two = "Built with 2 letters, which earns the gold seal."
+
+fn decorate(tab: BrowserTab, choice: Str, address: Str) {
+  put(tab, choice, address)
+  expect not tab.is_visible(question) and refusal(tab) == ""
+  expect tab.is_visible("{address}, {choice}")
+}
+
+fn open_decorated() -> BrowserTab {
+  tab = open_finished_in_two()
+  tab.click("Edit")
+  decorate(tab, "pine", "H1")
+  decorate(tab, "house", "A6")
+  tab
+}
+
+fn open_unplayed() -> BrowserTab {
+  open_with_save(json.encode(made("Last orders", last_orders())))
+}
+
+fn tiles(tab: BrowserTab, addresses: Str) -> Text {
+  addresses.words().list().map(address => built(tab, address) else "-").join(" ")
+}
+
+test "decorating keeps the letters and the seal, and gives a new link with the same gold seal" {
+  set_time_limit(120s)
+  tab = open_decorated()
+  expect tab.has_text(css(".heading"), "Scenery is free to change.")
+  tab.reload()
+  tab.click("Play")
+  expect tiles(tab, "H1 A6 E4 C3") == "pine house ale table"
+  expect tally(tab) == "2 letters sent · gold seal for 2" and tab.is_visible(gold_for_two)
+  sent = copied(tab)
+  expect sent != "/#{link_b}"
+
+  friend = open_tab(sent, browser: "friend")
+  friend.click("Mute")
+  expect tiles(friend, "H1 A6 E4 C3") == "pine house - -"
+  wait_and_post(friend, 1, "E4")
+  wait_and_post(friend, 6, "C3")
+  expect friend.is_visible(gold_for_two)
+  friend.visit("/#{link_b}")
+  expect tiles(friend, "H1 A6 E4 C3") == "- - - -" and kept_postcards(friend).size == 2
+}
+
+test "swapping scenery and taking it away brings the first link back" {
+  set_time_limit(120s)
+  tab = open_decorated()
+  decorate(tab, "larch", "H1")
+  decorate(tab, "grass", "H1")
+  decorate(tab, "grass", "A6")
+  expect copied(tab) == "/#{link_b}"
+  expect kept_postcards(tab) == ["Last orders: Yours · gold seal for 2"]
+  expect tab.count(css(".kept [aria-label='gold seal']")) == 1
+}
+
+test "decorating an unfinished village keeps its letter, its weather and Undo" {
+  set_time_limit(120s)
+  tab = open_unplayed()
+  wait_and_post(tab, 1, "E4")
+  click_times(tab, "Wait", 6)
+  tab.click("Edit")
+  decorate(tab, "hedge", "C5")
+  tab.click("Play")
+  expect tiles(tab, "E4 C5") == "ale hedge" and tally(tab) == "1 letter sent"
+  tab.click(plot("C3"))
+  expect promised(tab) == ["TABLE"]
+  tab.click(plot("C5"))
+  expect tab.is_visible("What stands there is listed, and has to stay.")
+  expect has_no_link(tab, "must be finished first")
+  tab.click("Undo")
+  expect tiles(tab, "E4 C5") == "- hedge"
+}
+
+test "a copy's boats and old scenery are free to change, and village 1 keeps its own" {
+  set_time_limit(120s)
+  tab = open_with_save(`{}`)
+  tab.click("Villages")
+  tab.click("Copy 1. First post")
+  tab.click("Play")
+  click_times(tab, "Wait", 2)
+  send(tab, "bridge", "F3")
+  click_times(tab, "Wait", 3)
+  send(tab, "house", "H2")
+  tab.click("Edit")
+  decorate(tab, "boat", "F1")
+  decorate(tab, "river", "G6")
+  decorate(tab, "grass", "A1")
+  friend = open_tab(copied(tab), browser: "friend")
+  expect tally(friend) == "0 letters sent · gold seal for 2"
+  expect tiles(friend, "F1 G6 A1") == "boat - -"
+
+  put(tab, "grass", "F1")
+  expect tab.is_visible(question)
+  tab.click("Cancel")
+  open_village(tab, "1. First post")
+  expect tiles(tab, "F1 G6 A1") == "- boat pine"
+}
+
+test "painting that changes more than scenery asks first, and a no changes nothing" {
+  set_time_limit(120s)
+  tab = open_decorated()
+  before = tab.stored(:local, save_key)
+  for (choice, address) in [("pine", "C4"), ("lane", "G1"), ("river", "H1")] {
+    put(tab, choice, address)
+    expect tab.is_visible(question)
+    tab.click("Cancel")
+    expect tab.stored(:local, save_key) == before
+  }
+}
+
+test "scenery that breaks a rule is refused with its reason, and the seal and the link stay" {
+  set_time_limit(120s)
+  tab = open_decorated()
+  (before, sent) = (tab.stored(:local, save_key), copied(tab))
+  for (choice, address, reason) in [
+    ("pine", "E4", "A blueprint can't share a plot with scenery."),
+    ("pine", "B4", "The post office stands on grass, with nothing else on its plot."),
+    ("boat", "G1", "Bridges and boats stand on rivers."),
+  ] {
+    put(tab, choice, address)
+    expect refusal(tab) == reason and not tab.is_visible(question)
+    expect tab.stored(:local, save_key) == before and copied(tab) == sent
+  }
+}
+
+test "scenery that would turn a letter away is refused with its reason" {
+  set_time_limit(120s)
+  tab = open_unplayed()
+  wait_and_post(tab, 7, "C5")
+  tab.click("Edit")
+  put(tab, "pine", "C5")
+  expect refusal(tab) == "One of your letters has built on that plot. Undo that letter first."
+  tab.click("Play")
+  wait_and_post(tab, 1, "E4")
+  wait_and_post(tab, 6, "C3")
+  expect tiles(tab, "C5 E4 C3") == "stable ale table"
+  sent = copied(tab)
+
+  tab.click("Play it again")
+  tab.click("Clear it")
+  tab.click("Edit")
+  put(tab, "pine", "C5")
+  expect refusal(tab) == "Your best finish builds on that plot, and your seal depends on it."
+  expect tiles(tab, "C5") == "-" and copied(tab) == sent
+}
+
+test "a tab that missed a pine only catches up, and says so" {
+  set_time_limit(120s)
+  tab = open_finished_in_two()
+  tab.click("Edit")
+  other = open_with_save(tab.stored(:local, save_key) else "", browser: "other")
+  decorate(other, "pine", "H1")
+  tab.store(:local, save_key, other.stored(:local, save_key), is_heard: false)
+  put(tab, "bush", "H2")
+  expect tab.has_text(css(".toast"), "nothing was changed") and tiles(tab, "H1 H2") == "pine -"
+  expect tab.stored(:local, save_key) == other.stored(:local, save_key)
+  tab.click("Play")
+  expect tab.is_visible(gold_for_two)
+}
