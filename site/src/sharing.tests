@@ -82,6 +82,18 @@ test "a link adds its village unplayed, and resumes it, and another link is anot
   expect tab.texts(css(".commission h2")) == ["1. First post"]
 }
 
+test "a link tells someone who has never seen the game what it is" {
+  tab = open_tab("/#{link_b}")
+  expect tab.count(css("dialog")) == 0
+  for phrase in [
+    "builder makes whatever arrives",
+    "Rain washes letters off",
+    "it can pay to wait",
+  ] {
+    expect tab.has_text(css(".commission"), phrase)
+  }
+}
+
 test "beating the maker earns gold, and leaves the link's gold seal as it was" {
   set_time_limit(120s)
   tab = open_tab("/#{link_a()}")

@@ -38,6 +38,10 @@ pub fn Village.is_playable(self) -> Bool {
   @has_title() and not @design.stock.is_empty() and not @design.wishes.is_empty()
 }
 
+// Whoever opens a link may never have seen the game.
+const received_brief = "Post words to build the blueprints. The builder makes whatever arrives. "
+  + "Rain washes letters off, so it can pay to wait."
+
 // The village as it's played, with its progress filed under `id`.
 pub fn Village.level(self, id: Str) -> Level {
   // So no village that a link or a save can hold breaks what a level has to be.
@@ -50,11 +54,7 @@ pub fn Village.level(self, id: Str) -> Level {
   Level {
     id,
     title: @title,
-    brief: if @is_received {
-      "This village came by post, and its maker has finished it."
-    } else {
-      ""
-    },
+    brief: if @is_received { received_brief } else { "" },
     hint: none,
     land: @design.land(),
     showers: @design.showers,
