@@ -35,6 +35,22 @@ main {
   .tools button { width: min(34px, 8.6vw); min-width: 0; padding: 0 }
 }
 
+/* The game fits the window. Its brief gets the height that's left, and scrolls if it needs more. */
+@media (min-width: 821px) and (min-height: 640px) {
+  .game { height: calc(100dvh - 80px); grid-template-rows: minmax(0, max-content) 1fr }
+}
+
+@media (max-width: 559px) and (min-height: 640px) {
+  .page:has(.game) { padding-bottom: 0 }
+  .game { height: calc(100dvh - 48px); grid-template-rows: minmax(4rem, max-content) max-content 1fr; gap: 2px }
+  .game .desk { gap: 3px }
+}
+
+/* A crowded village has several rows of stamps, so on a laptop its brief and desk are smaller. */
+@media (min-width: 821px) and (min-height: 640px) and (max-height: 880px) {
+  .crowded, .crowded .desk { row-gap: 8px }
+}
+
 /* A phone on its side. The page doesn't scroll, and the brief gets the height that the desk leaves. */
 @media (min-width: 560px) and (max-width: 960px) and (max-height: 450px) {
   .page {

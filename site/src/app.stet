@@ -71,7 +71,7 @@ view Page() {
         <div class="desk"><Trays design={village.design}/></div>
       </main>
     } else {
-      <main>
+      <main class="game" class.crowded={play.level.stock.size > 7}>
         <div class="map"><Board/></div>
         <div class="brief"><Commission/></div>
         <div class="desk">

@@ -115,7 +115,7 @@ test "a commission is only cleared after a question, whichever button asks" {
 test "on a phone, a press that's too late for Skip doesn't clear the finished village" {
   set_time_limit(120s)
   tab = open_tab("/")
-  tab.resize(430, 740)
+  tab.resize(430, each(740, 900))
   tab.click("Mute")
   click_times(tab, "Wait", 2)
   send(tab, "bridge", "F3")

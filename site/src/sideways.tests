@@ -10,9 +10,9 @@ import ./solutions
 
 with test_tabs
 
-data Phone { tab: BrowserTab, width: Int, height: Int }
+pub data Phone { tab: BrowserTab, width: Int, height: Int }
 
-fn open_phone(width: Int, height: Int) -> Phone {
+pub fn open_phone(width: Int, height: Int) -> Phone {
   tab = open_blank_tab()
   tab.add_touch_screen()
   tab.resize(width, height)
@@ -21,7 +21,7 @@ fn open_phone(width: Int, height: Int) -> Phone {
   Phone { tab, width, height }
 }
 
-fn is_inside(inner: BoundingBox, outer: BoundingBox) -> Bool {
+pub fn is_inside(inner: BoundingBox, outer: BoundingBox) -> Bool {
   inner.x >= outer.x
     and inner.y >= outer.y
     and inner.x + inner.width <= outer.x + outer.width
@@ -29,7 +29,7 @@ fn is_inside(inner: BoundingBox, outer: BoundingBox) -> Bool {
 }
 
 // Each match is wholly on the screen, and clear of the others.
-fn Phone.expect_on_screen(self, selector: Str) {
+pub fn Phone.expect_on_screen(self, selector: Str) {
   screen = BoundingBox { x: 0.0, y: 0.0, width: F64(@width), height: F64(@height) }
   parts = @tab.bounding_boxes(css(selector))
   for part in parts {
@@ -37,7 +37,7 @@ fn Phone.expect_on_screen(self, selector: Str) {
   }
 }
 
-fn Phone.expect_game_in_sight(self) {
+pub fn Phone.expect_game_in_sight(self) {
   @expect_on_screen(".tools, .board, .envelope, .controls button")
   expect @tab.is_visible("Wait") and @tab.is_visible("Post it") and @tab.is_visible(css(".note"))
   envelope = @tab.bounding_box(css(".envelope"))

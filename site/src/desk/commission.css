@@ -1,7 +1,21 @@
 h2, p, ul { margin: 0; padding: 0 }
 h2 { font: 700 22px/1.2 var(--font-heading) }
 
-.commission { display: grid; gap: 7px }
+/* It scrolls if it's given too little height. A shadow then shows that there's more below, until
+   the end scrolls up to cover it. The padding keeps a focus ring from being cut off. */
+.commission {
+  display: grid;
+  gap: 7px;
+  position: relative;
+  max-height: 100%;
+  margin-inline: -4px;
+  padding-inline: 4px;
+  overflow-y: auto;
+  background:
+    linear-gradient(var(--desk) 0 0) bottom / 100% 14px no-repeat local,
+    radial-gradient(farthest-side at bottom, #5b432480, transparent) bottom / 100% 14px no-repeat;
+}
+
 .commission h2 { white-space: pre-wrap; overflow-wrap: anywhere }
 .commission > p { font: 16.5px/1.3 var(--font-heading) }
 
@@ -17,7 +31,7 @@ details { margin: 0; padding: 0; border: 0; background: none; font-size: 14px; c
 summary { display: flex; justify-content: space-between; min-height: 0; padding: 0; font-weight: 400; list-style: none; color: inherit }
 summary::before, summary::after { display: none }
 .hint { color: var(--post-red); text-decoration: underline dotted; text-underline-offset: 3px }
-details p { margin-top: 6px; padding: 6px 10px; border-radius: 4px; background: #fbf0b8; color: var(--ink) }
+details p { margin: 6px 0 2px; scroll-margin: 2px; padding: 6px 10px; border-radius: 4px; background: #fbf0b8; color: var(--ink) }
 
 .thanks { display: grid; justify-items: center; gap: 10px; padding: 22px 20px 26px; border-radius: 6px; background: var(--paper); box-shadow: var(--lift); text-align: center }
 .thanks h2 { font-size: 30px; font-style: italic }
@@ -38,20 +52,15 @@ details p { margin-top: 6px; padding: 6px 10px; border-radius: 4px; background: 
   .commission > p { font-size: 15px }
 }
 
-@media (min-width: 560px) and (max-width: 960px) and (max-height: 450px) {
+@media (min-width: 821px) and (min-height: 640px) and (max-height: 880px) {
+  :global(.crowded) .commission { gap: 5px }
+  :global(.crowded) .commission h2 { font-size: 18px }
+  :global(.crowded) .commission > p { font-size: 15px }
+}
+
+@media (max-width: 559px) and (max-height: 820px), (min-width: 560px) and (max-width: 960px) and (max-height: 450px) {
   h2 { font-size: 17px }
-
-  /* A shadow shows that there's more below, until the end of the brief scrolls up to cover it. */
-  .commission {
-    align-content: start;
-    gap: 4px;
-    height: 100%;
-    overflow-y: auto;
-    background:
-      linear-gradient(var(--desk) 0 0) bottom / 100% 14px no-repeat local,
-      radial-gradient(farthest-side at bottom, #5b432480, transparent) bottom / 100% 14px no-repeat;
-  }
-
+  .commission { gap: 4px }
   .commission > p { font-size: 14px; line-height: 1.2 }
 
   .thanks { gap: 6px; padding: 10px }

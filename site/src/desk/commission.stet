@@ -28,12 +28,12 @@ pub view Commission() {
       </ul>
     }
     if play.level.hint is some(hint) {
-      <details>
+      <details on.toggle={Window.scroll_into_view("hint")}>
         <summary>
           <span class="tally">{@tally}</span>
           <span class="hint">"Hint"</span>
         </summary>
-        <p>{hint}</p>
+        <p id="hint">{hint}</p>
       </details>
     } else {
       <div class="tally">{@tally}</div>

@@ -46,7 +46,13 @@ p { margin: 0 }
   .outcome :global(.picture) { width: 64px }
 }
 
-@media (min-width: 560px) and (max-width: 960px) and (max-height: 450px) {
+@media (min-width: 821px) and (min-height: 640px) and (max-height: 880px) {
+  :global(.crowded) .envelope { height: 10.5rem; padding: 4px 10px }
+  :global(.crowded) .writing { padding: 0 0 2px; font-size: 28px }
+  :global(.crowded) .outcome :global(.picture) { width: 64px }
+}
+
+@media (max-width: 559px) and (max-height: 820px), (min-width: 560px) and (max-width: 960px) and (max-height: 450px) {
   .envelope { height: 8.5rem; padding: 2px 8px; border-width: 5px }
   .to { font-size: 14px }
   .writing { padding: 0 0 2px; font-size: 22px }
@@ -55,6 +61,7 @@ p { margin: 0 }
   .arrives, .note, .verdict { font-size: 13px; line-height: 1.2 }
   .arrives strong { font-size: 18px }
   .about { font-size: 14px; line-height: 1.2 }
-  .controls { position: static; padding: 0 }
   .controls button { min-height: 44px }
 }
+
+@media (min-width: 560px) and (max-width: 960px) and (max-height: 450px) { .controls { position: static; padding: 0 } }

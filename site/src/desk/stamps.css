@@ -32,9 +32,12 @@ button[aria-pressed=true] { background: var(--post-red); color: #fff; rotate: -3
   .many button { width: 60px; font-size: 12px }
 }
 
-@media (min-width: 560px) and (max-width: 960px) and (max-height: 450px) {
+@media (max-width: 559px) and (max-height: 820px), (min-width: 560px) and (max-width: 960px) and (max-height: 450px) {
   .stamps { flex-wrap: nowrap; gap: 5px; overflow-x: auto; padding: 3px 4px; scrollbar-width: thin }
   .stamps button { width: 56px; padding: 4px 2px 3px; gap: 0; font-size: 11px }
   .stamps button :global(.picture) { width: 30px }
   .stamps button::after { inset: -2px; border-width: 3px }
 }
+
+/* At this width the last stamp in sight is cut off, which shows that there are more. */
+@media (max-width: 559px) and (max-height: 820px) { .stamps button { width: 62px } }
