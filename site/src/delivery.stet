@@ -1,6 +1,6 @@
 // What happens to a letter on its way to the builder.
 import ./grid { Plot }
-import ./land { Land }
+import ./land { Land, is_redecorated }
 import ./weather { Shower, rain_on }
 import ./words { Wind, Word, lacks_letter }
 
@@ -83,5 +83,29 @@ spec fn follows(land: Land, showers: [Shower], time: Int, before: Word, stop: St
     stop.soaking == wind and stop.word == before.soaked(wind)
   } else {
     stop.soaking is none and stop.word == before
+  }
+}
+
+pub proof fn scenery_changes_no_walk(
+  before: Land,
+  plot: Plot,
+  after: Land,
+  showers: [Shower],
+  time: Int,
+  route: [Plot],
+  sent: Word,
+) {
+  require is_redecorated(before, plot, after) and route.size > 0
+  claim if walk(before, showers, time, route, sent) returns first
+      and walk(after, showers, time, route, sent) returns second {
+    first == second
+  }
+
+  prove every other: Plot { after.is_covered(other) == before.is_covered(other) }
+
+  if walk(before, showers, time, route, sent) returns first
+      and walk(after, showers, time, route, sent) returns second {
+    prove every step in 0..route.size { first.stops[step] == second.stops[step] }
+    prove first.stops == second.stops
   }
 }

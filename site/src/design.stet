@@ -141,10 +141,23 @@ pub type Edit =
 
 // The plot that an edit decorates, if it would change nothing but that plot's scenery.
 pub fn decorated_plot(design: Design, change: Edit) -> Plot? {
+  claim every plot: Plot {
+    (result == plot)
+      == (change is :paint(painted, patch)
+        and painted == plot
+        and is_change_of_scenery(design.map[plot], patch))
+  }
+
   :paint(plot, patch) = change else return none
   was = design.map[plot]
   if was.ground != patch.ground { return none }
   if was.is_bare_or_scenery() and patch.is_bare_or_scenery() { plot } else { none }
+}
+
+spec fn is_change_of_scenery(was: Patch, now: Patch) -> Bool {
+  was is not :lane | :arcade | :bridge
+    and now is not :lane | :arcade | :bridge
+    and (was is :river | :boat) == (now is :river | :boat)
 }
 
 // What an edit would make of a design, for a maker whose album has these words.

@@ -1,7 +1,7 @@
 // One village, and the two things that a player can do in it: post a letter, or wait.
 import ./delivery { Delivery, walk }
 import ./grid { Plot }
-import ./land { Cell, Land }
+import ./land { Cell, Land, is_redecorated }
 import ./route
 import ./weather { Shower }
 import ./words { Word }
@@ -99,3 +99,28 @@ pub fn Game.walk_in_vain(edit self, plot: Plot) {
 }
 
 pub fn Game.wait(edit self, steps: u32) { @time += steps }
+
+// The games have the same tiles, weather and count of letters, but for one plot's scenery.
+pub spec fn is_same_game(before: Game, plot: Plot, after: Game) -> Bool {
+  is_redecorated(before.land, plot, after.land) and after == Game { ..before, land: after.land }
+}
+
+pub proof fn scenery_changes_no_preview(
+  before: Game,
+  plot: Plot,
+  after: Game,
+  word: Word,
+  goal: Plot,
+) {
+  require is_same_game(before, plot, after) and goal != plot
+  claim if before.preview(word, goal) returns first and after.preview(word, goal) returns second {
+    first == second
+  }
+
+  route.scenery_changes_no_route(before.land, plot, after.land)
+  if route.shortest_routes(before.land) returns routes and routes[goal] is some(plots) {
+    delivery.scenery_changes_no_walk(
+      before.land, plot, after.land, before.showers, before.time, plots, word,
+    )
+  }
+}

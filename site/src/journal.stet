@@ -1,9 +1,10 @@
 // What the player has done in one level. The village is worked out from this, so Undo only has to
 // forget a letter, and nothing that's saved can describe a village that breaks the rules.
-import ./game { Game, is_delivered }
+import ./game { Game, is_delivered, is_same_game, scenery_changes_no_preview }
 import ./grid { Plot, columns }
 import ./land { Land }
-import ./level { Level, one_wish_at_a_time }
+import ./level { Level, is_same_puzzle, one_wish_at_a_time }
+import ./route
 import ./words { Word }
 
 // `waits` is how long the player waited before posting it.
@@ -154,6 +155,64 @@ pub proof fn replays_as_previewed(
     if level.can_order(game.land, word) and game.preview(word, plot) returns :accepted(delivery) {
       is_delivered(game, delivery, next)
     }
+  }
+}
+
+// Letters that go elsewhere build what they did, whatever scenery a plot has, and the weather is
+// the same afterwards. If they were a solution, they still are.
+pub proof fn scenery_changes_no_replay(journal: Journal, before: Level, plot: Plot, after: Level) {
+  require is_same_puzzle(before, plot, after) and not posts_to(journal.letters, plot)
+  claim if journal.replay(before) returns first and journal.replay(after) returns second {
+    is_same_game(first, plot, second)
+      and first.land.cells[plot] == before.land.cells[plot]
+      and solves(after, journal.letters) == solves(before, journal.letters)
+  }
+
+  scenery_changes_no_letters(journal.letters, before, plot, after)
+}
+
+proof fn scenery_changes_no_letters(letters: [Letter], before: Level, plot: Plot, after: Level) {
+  require is_same_puzzle(before, plot, after) and not posts_to(letters, plot)
+  claim if after_letters(before, letters) is some(first)
+      and after_letters(after, letters) is some(second) {
+    is_same_game(first, plot, second)
+      and first.land.cells[plot] == before.land.cells[plot]
+      and are_all_posted(after, letters) == are_all_posted(before, letters)
+  }
+
+  if letters.last() is some(last) {
+    earlier = letters[..letters.size - 1]
+    scenery_changes_no_letters(earlier, before, plot, after)
+    if after_letters(before, earlier) is some(first)
+        and after_letters(after, earlier) is some(second) {
+      scenery_changes_no_letter(last, before, first, plot, after, second)
+    }
+  }
+}
+
+proof fn scenery_changes_no_letter(
+  letter: Letter,
+  before: Level,
+  first: Game,
+  plot: Plot,
+  after: Level,
+  second: Game,
+) {
+  require is_same_puzzle(before, plot, after) and is_same_game(first, plot, second)
+  require letter.plot != plot
+  claim if after_letter(before, first, letter) is some(one)
+      and after_letter(after, second, letter) is some(other) {
+    is_same_game(one, plot, other)
+      and one.land.cells[plot] == first.land.cells[plot]
+      and can_post(after, waited(second, letter.waits), letter)
+        == can_post(before, waited(first, letter.waits), letter)
+  }
+
+  prove after.is_finished(second.land) == before.is_finished(first.land)
+
+  route.scenery_changes_no_route(first.land, plot, second.land)
+  if waited(first, letter.waits) returns one and waited(second, letter.waits) returns other {
+    scenery_changes_no_preview(one, plot, other, letter.word, letter.plot)
   }
 }
 

@@ -47,6 +47,14 @@ pub fn Land.is_scenery_listed(self) -> Bool {
   true
 }
 
+// The lands differ on this one plot at most, and the carrier can't walk there in either.
+pub spec fn is_redecorated(before: Land, plot: Plot, after: Land) -> Bool {
+  after.post_office == before.post_office
+    and not before.is_walkable(plot)
+    and not after.is_walkable(plot)
+    and every other: Plot { other == plot or after.cells[other] == before.cells[other] }
+}
+
 // Reads a map that's written in the source, with a line for each row and a sign for each plot.
 pub fn Land.parse(map: Str) -> Land {
   lines = map.lines().map(line => line.replace(" ", ""))

@@ -1,7 +1,7 @@
 // A commission, which is a village as the player finds it and the tiles that it wants.
 import ./game { Game }
 import ./grid { Plot }
-import ./land { Land }
+import ./land { Land, is_redecorated }
 import ./weather { Shower }
 import ./words { Word }
 
@@ -63,4 +63,13 @@ proof fn met_on_one_plot(wishes: [Wish], before: Land, plot: Plot, after: Land) 
 // Only a word that's in stock can be ordered, and only until the level is finished.
 pub fn Level.can_order(self, land: Land, word: Word) -> Bool {
   @stock.has(word) and not @is_finished(land)
+}
+
+// The levels differ in the scenery of one plot, which has no wish.
+pub spec fn is_same_puzzle(before: Level, plot: Plot, after: Level) -> Bool {
+  is_redecorated(before.land, plot, after.land)
+    and after.showers == before.showers
+    and after.stock == before.stock
+    and after.wishes == before.wishes
+    and every wish in before.wishes { wish.plot != plot }
 }

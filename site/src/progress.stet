@@ -386,15 +386,27 @@ pub type Revision = changed | decorated | unchanged | would_clear | out_of_date
 // unless `may_clear`, such an edit isn't made if it has letters or a seal.
 pub fn Progress.revise_as_seen(edit self, seen: Progress, change: Edit, may_clear: Bool) -> Revision
     fails Fault {
-  claim (succeeds and result == :changed) or identical(self, old self)
-  claim may_clear or not old @has_work() or identical(self, old self)
+  claim (succeeds and result is :changed | :decorated) or identical(self, old self)
+  claim may_clear or not old @has_work() or not (succeeds and result == :changed)
   claim (old self != seen) == (succeeds and result == :out_of_date)
   claim if old self == seen
       and (may_clear or not old @has_work())
       and old @own_village() is some(before)
+      and design.decorated_plot(before.design, change) is none
       and design.edited(before.design, change, old @album()) returns next {
     succeeds and @own_village()?.design == next
   }
+
+  // Decorating never asks, and is refused just if a letter that's been kept goes to that plot.
+  claim if old self == seen
+      and old @own_village() is some(before)
+      and design.decorated_plot(before.design, change) is some(plot)
+      and design.edited(before.design, change, old @album()) returns next
+      and next != before.design {
+    if is_needed(old self, before, plot) { fails } else { succeeds and result == :decorated }
+  }
+
+  claim if succeeds and result == :decorated { is_decorated(old self, change, self) }
 
   claim keeps_all_but(old self, @level_id, self) and @level_id == old @level_id
   claim @accidents == old @accidents
@@ -425,6 +437,22 @@ pub fn Progress.revise_as_seen(edit self, seen: Progress, change: Edit, may_clea
   @kept[id] = Village { title: village.title, design: next }
   @forget_play(id)
   :changed
+}
+
+spec fn is_needed(progress: Progress, village: Village, plot: Plot) -> Bool {
+  posts_to(village.solution, plot)
+    or (progress.journals.get(progress.level_id) is some(played) and posts_to(played.letters, plot))
+}
+
+// The maker's village has the new scenery. Its solution, and every journal and result, are the
+// same.
+spec fn is_decorated(before: Progress, change: Edit, after: Progress) -> Bool {
+  before.own_village() is some(village)
+    and design.decorated_plot(village.design, change) is some(plot)
+    and not is_needed(before, village, plot)
+    and design.edited(village.design, change, before.album()) returns next
+    and after.kept.get(after.level_id) == Village { ..village, design: next }
+    and identical(after, Progress { ..before, kept: after.kept })
 }
 
 fn Progress.forget_play(edit self, id: Str) {
