@@ -99,6 +99,14 @@ test "an edit has to be allowed if there's only a letter, or only a seal, but no
   expect revise(edit progress, :paint(0, :arcade), may_clear: false) == :would_clear
 }
 
+test "an edit has to be allowed if an edited save has only a link to lose" {
+  var finished = made("Last orders", last_orders())
+  finish_in_two(edit finished)
+  var progress = json.decode<Progress>(json.encode(finished).replace(`{"kept-1":2}`, `{}`))
+  expect progress.seal(progress.level()) is none
+  expect revise(edit progress, :paint(0, :lane), may_clear: false) == :would_clear
+}
+
 test "a blueprint is chosen from the save's own album" {
   var progress = made("Last orders", last_orders())
   expect revise(edit progress, :add_wish(wish(:ale, "A1"))) fails :not_in_album

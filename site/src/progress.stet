@@ -371,19 +371,21 @@ pub fn Progress.album(self) -> List<Word> {
   Word.all.filter(word => @knows(word))
 }
 
-// Whether the village that the player is in has letters or a seal.
+// Whether the village that the player is in has letters, a seal or a finish to send.
 pub fn Progress.has_work(self) -> Bool {
   claim result or every level: Level {
     level.id != @level_id or (@journal(level).letters.is_empty() and @seal(level) is none)
   }
 
-  (@journals.get(@level_id)?.letters.size else 0) > 0 or @fewest_letters.has(@level_id)
+  (@journals.get(@level_id)?.letters.size else 0) > 0
+    or @fewest_letters.has(@level_id)
+    or (@kept.get(@level_id)?.solution.size else 0) > 0
 }
 
 pub type Revision = changed | decorated | unchanged | would_clear | out_of_date
 
 // Edits the player's own village. After any edit but decorating, it has to be finished again, and
-// unless `may_clear`, such an edit isn't made if it has letters or a seal.
+// unless `may_clear`, such an edit isn't made if it has letters, a seal or a link.
 pub fn Progress.revise_as_seen(edit self, seen: Progress, change: Edit, may_clear: Bool) -> Revision
     fails Fault {
   claim (succeeds and result is :changed | :decorated) or identical(self, old self)
@@ -451,8 +453,66 @@ spec fn is_decorated(before: Progress, change: Edit, after: Progress) -> Bool {
     and design.decorated_plot(village.design, change) is some(plot)
     and not is_needed(before, village, plot)
     and design.edited(village.design, change, before.album()) returns next
+    and next != village.design
     and after.kept.get(after.level_id) == Village { ..village, design: next }
     and identical(after, Progress { ..before, kept: after.kept })
+}
+
+// No edit to a design takes away a maker's letters, what they built, the seal or the link unasked.
+pub proof fn nothing_is_lost_unasked(before: Progress, seen: Progress, change: Edit) {
+  spec id = before.level_id
+  claim if edited_unasked(before, seen, change) returns some(after)
+      and before.own_village() is some(was) {
+    after.own_village() is some(now)
+      and keeps_letters(before, was.level(id), after, now.level(id))
+      and after.seal(now.level(id)) == before.seal(was.level(id))
+      and keeps_link(was, now)
+  }
+
+  if edited_unasked(before, seen, change) returns some(after)
+      and is_decorated(before, change, after)
+      and before.own_village() is some(was)
+      and after.own_village() is some(now)
+      and design.decorated_plot(was.design, change) is some(plot) {
+    (first, second) = (was.level(id), now.level(id))
+    village.decorating_keeps_the_puzzle(was, change, before.album(), plot, now, id)
+    village.decorating_keeps_the_puzzle(was, change, before.album(), plot, now, "")
+    journal.scenery_changes_no_replay(before.journal(first), first, plot, second)
+    journal.scenery_changes_no_replay(
+      Journal { letters: was.solution },
+      was.level(""),
+      plot,
+      now.level(""),
+    )
+  }
+}
+
+// If there are letters, the weather and their count are the same, and so is each plot they changed.
+spec fn keeps_letters(before: Progress, first: Level, after: Progress, second: Level) -> Bool {
+  after.journal(second).letters == before.journal(first).letters
+    and if not before.journal(first).letters.is_empty()
+        and before.journal(first).replay(first) returns game
+        and after.journal(second).replay(second) returns next {
+          next == Game { ..game, land: next.land } and every plot: Plot {
+            game.land.cells[plot] == first.land.cells[plot]
+              or next.land.cells[plot] == game.land.cells[plot]
+          }
+        }
+}
+
+// The replays are only there to say that playing the solution comes to an end.
+spec fn keeps_link(was: Village, now: Village) -> Bool {
+  finish = Journal { letters: was.solution }
+  now.solution == was.solution
+    and if finish.replay(was.level("")) returns _ and finish.replay(now.level("")) returns _ {
+      link.is_fit_to_send(now) == link.is_fit_to_send(was)
+    }
+}
+
+fn edited_unasked(before: Progress, seen: Progress, change: Edit) -> Progress? {
+  var after = copy before
+  _ = after.revise_as_seen(seen, change, false) catch _ {}
+  after
 }
 
 fn Progress.forget_play(edit self, id: Str) {

@@ -1,9 +1,10 @@
 // A village that a player has made, or has been sent.
 import unicode
-import ./design { Design }
-import ./grid { columns }
+import ./design { Design, Edit }
+import ./grid { Plot, columns }
 import ./journal { Letter, is_solution, without_laps }
-import ./level { Level }
+import ./level { Level, is_same_puzzle }
+import ./words { Word }
 
 // `solution` is the maker's shortest finish, and is empty until there's been one.
 pub data Village {
@@ -88,4 +89,17 @@ pub spec fn is_same_or_bettered(before: Village, after: Village) -> Bool {
       and after == Village { ..before, solution: after.solution }
       and after.is_solved()
       and (not before.is_solved() or after.solution.size < before.solution.size))
+}
+
+pub proof fn decorating_keeps_the_puzzle(
+  was: Village,
+  change: Edit,
+  album: [Word],
+  plot: Plot,
+  now: Village,
+  id: Str,
+) {
+  require design.decorated_plot(was.design, change) == plot and now.design != was.design
+  require design.edited(was.design, change, album) returns next and next == now.design
+  claim is_same_puzzle(was.level(id), plot, now.level(id))
 }
