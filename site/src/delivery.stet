@@ -101,11 +101,8 @@ pub proof fn scenery_changes_no_walk(
     first == second
   }
 
-  prove every other: Plot { after.is_covered(other) == before.is_covered(other) }
-
   if walk(before, showers, time, route, sent) returns first
       and walk(after, showers, time, route, sent) returns second {
     prove every step in 0..route.size { first.stops[step] == second.stops[step] }
-    prove first.stops == second.stops
   }
 }

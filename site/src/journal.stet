@@ -102,6 +102,15 @@ spec fn are_all_posted(level: Level, letters: [Letter]) -> Bool {
     and can_post(level, waited(game, last.waits), last)
 }
 
+proof fn earlier_are_posted(level: Level, letters: [Letter], count: Int) {
+  require 0 <= count <= letters.size
+  claim not are_all_posted(level, letters) or are_all_posted(level, letters[..count])
+
+  if count < letters.size {
+    earlier_are_posted(level, letters[..letters.size - 1], count)
+  }
+}
+
 // This is just when `Progress.post_as_seen` sends a letter.
 spec fn can_post(level: Level, game: Game, letter: Letter) -> Bool {
   level.can_order(game.land, letter.word) and game.preview(letter.word, letter.plot) is :accepted(_)
@@ -116,6 +125,8 @@ pub fn is_solution(level: Level, letters: [Letter]) -> Bool {
     invariant after_letters(level, letters[..at]) == game and game.letters_sent == at
     invariant are_all_posted(level, letters[..at])
 
+    // If this letter can't be posted, then nor can they all.
+    proof earlier_are_posted(level, letters, at + 1)
     game.wait(letter.waits)
     if not level.can_order(game.land, letter.word) { return false }
     if not game.post(letter.word, letter.plot) { return false }

@@ -142,6 +142,8 @@ pub proof fn none_is_better(land: Land, other: [Plot], goal: Plot) {
   if other.size > 1 {
     (before, from) = (other[..other.size - 1], other[other.size - 2])
     none_is_better(land, before, from)
+
+    // The last step is one of those that the search has tried.
     prove any side: Side { beside(from, side) == goal }
   }
 }
@@ -151,5 +153,4 @@ pub proof fn scenery_changes_no_route(before: Land, plot: Plot, after: Land) {
   claim shortest_routes(after) == shortest_routes(before)
 
   prove ways_of(after).walkable == ways_of(before).walkable
-  prove ways_of(after) == ways_of(before)
 }
