@@ -67,7 +67,10 @@ These were decided here, where it's silent:
   the page doesn't scroll. The brief and the stamps scroll by themselves, and notices go over the
   brief. That layout is for any window from 560 to 960 pixels wide and up to 450 high.
 - At 390x700 and at 1280x720, the whole map, the envelope, Wait and Post it are in sight together,
-  in any village.
+  in any village. The brief gets the height that's left, scrolls by itself if it needs more, and
+  scrolls to a hint that's opened. That's in any window at least 640 pixels high that's under 560 or
+  over 820 wide. A phone up to 820 high has a smaller desk, and so does a village with over 7
+  stamps in a wide window up to 880 high.
 - The first release let a letter replace an old boat. Such a save gets its boat back, and that
   letter builds nothing, but takes as long as it did. So later letters arrive as they did, unless
   one crossed what it built. That one may build nothing, and those after it may meet other weather.
@@ -102,7 +105,8 @@ These were decided here:
 
 - A character is what a reader sees as one, so a flag or a family emoji counts once. So that it fits
   a link, a title also has at most 400 code points, which 40 of the longest emoji just reach. One
-  that's all spaces counts as no title.
+  that's all spaces counts as no title. While a village has no title it gives no link, but it keeps
+  its finish, so the link comes back with the title.
 - Painting replaces what's on a plot. Grass and River leave it bare, and Post office moves the one
   that there is. A bridge or a boat needs the river to be there first.
 - Decorating is refused on a plot that one of the village's letters was posted to, or one of its
@@ -166,10 +170,17 @@ Each of these holds for any map, weather, word and save, provided that the call 
   shower to a row, only stamps in its stock, and at most 8 blueprints, each on its own plot without
   scenery, the post office or that very tile. Its level has just that map, those showers, that stock
   and those blueprints, and no hint. An edit adds a blueprint only for a word in the album.
-- **Editing** (progress.stet, app.stet). An edit that changes a design clears that village's
-  letters, seal and solution, and nothing of any other. If it has letters or a seal, that's only
-  after the player has said yes. A received village is never edited. A new title changes only the
-  title. A letter or an edit does nothing unless the save is the one that was shown.
+- **Editing** (progress.stet, app.stet). An edit that changes a design, other than by decorating,
+  clears that village's letters, seal and solution. Until the player has said yes, no edit to a
+  design takes away a letter, what it built, the seal or the link, or changes the gold seal's
+  number. No edit changes another village or the album, and a received village is never edited. A
+  new title changes only the title. A letter or an edit to a design does nothing unless the save is
+  the one that was shown.
+- **Decorating** (design.stet, journal.stet, progress.stet). Painting is decorating just if it keeps
+  the ground, and neither lays nor covers a lane, an arcade or a bridge. If the design allows it,
+  it's done without asking, unless one of the village's letters or its solution's goes to that
+  plot, and then it's refused. Only the design changes in the save. Letters that go to other plots
+  build what they did and leave the same weather, and a solution is still one.
 - **Opening a link** (link.stet, journal.stet, progress.stet). Every village that opens, whoever
   wrote the link, is within the limits, and has a gold seal for 1 to 30 letters. That many can be
   posted in it, one after another, and finish it. The page checks this for each link, by playing the
@@ -220,6 +231,9 @@ storage. Nor do they show that the search for a route ends, or never panics.
 - That the game stays in sight at 844x390 and 667x375, through all ten villages and with each of the
   open country's stamps, and at 667x375 through the largest village that can be made. That's in
   Chromium with a touch screen emulated, and not on a real phone.
+- That it's in sight at 390x700 and 1280x720 as each of the eleven starts, with or without its hint,
+  and in a received village with the longest title, 20 stamps and 8 blueprints. That a received
+  village's brief says what the game is, and the workshop that scenery is free.
 - That the lowest toll is the rule for ties as it's worded above, and is the route that the first
   release took. Both are compared with slower searches, on random maps.
 - That the first release's saves give the same villages. saves.tests records two of them, every
