@@ -132,73 +132,85 @@ These were decided here:
 
 ## What's proved
 
-Each of these holds for any map, weather, word and save, provided that the call returns.
+These hold for any map, weather and word. They cover the game's rules, what it saves, and its asking
+before it clears or deletes. That the page shows what the rules say, and never hangs or panics, is
+only tested.
+
+In playing:
 
 - **Soaking** (words.stet). A soaking leaves a word of the vocabulary that's spelled the same but
-  for one letter. It takes the letter nearest the wind of those that can go, and takes none only
-  if none can.
+  for one letter. Of the letters that can go, a blue shower takes the first and a purple one the
+  last. It takes none only if none can go.
 - **The route** (route.stet). It leaves the post office, goes one plot at a time, and is on lanes,
   arcades, arches and bridges until its last step. If any such route exists then one is found, and
-  none is shorter. Of those that are as short, none has a lower toll, where each plot costs twice
-  the one before it in reading order.
+  none is shorter. Of those that are as short, it has the lowest toll, where each plot costs twice
+  the one before it in reading order. That this keeps north, and then west, is only tested.
 - **The weather** (weather.stet). A shower starts on its own plots, moves one plot downwind at each
-  step, and wraps round. It rains just where there's a shower.
+  step, and wraps round. It rains where there's a shower, and nowhere else.
 - **The walk** (delivery.stet). The word is soaked once on each uncovered plot where it's raining
   as the carrier gets there, and nothing else changes it. Only arcades, arches and the post office
   are covered, and a route that's covered all the way delivers the word as it was written.
-- **The preview** (game.stet). It's that walk, along that route. It refuses a letter just if there's
-  no route, the plot is listed, or it's a river and the word doesn't suit water. The reason that it
-  gives is true.
-- **Posting** (progress.stet). A letter is sent just if the preview accepts it, the word is in
-  stock, the village isn't finished, and the save is the one that was previewed. Otherwise nothing
-  changes. The new save replays into the same village but for the previewed word on the chosen plot,
-  one more letter, and the time that the walk took. No other village changes.
-- **The old scenery** (journal.stet). No save can replace or remove it, or move the post office or a
-  river. Scenery is every tile on a level's map but lanes, arcades and bridges.
-- **Undo** (progress.stet). Undoing the letter that was just posted brings back the village, the
-  weather and the count of letters from before it, however long the player has waited since. Any
-  Undo takes back just the last letter, and only if the save is the one that was shown.
-- **Start over** (progress.stet, app.stet). It clears just one village, only after the player has
-  said yes, and only if the save is the one that was shown.
+- **The preview** (game.stet). It's that walk, along that route. It refuses a letter if there's no
+  route, if the plot has the post office or old scenery, or if it's a river and the word doesn't
+  suit water. It refuses no other, and the reason that it gives is true.
+- **Posting** (progress.stet). A letter is sent if the preview accepts it, the word is in stock and
+  the village isn't finished. Otherwise nothing changes. The previewed word is built on the chosen
+  plot, the letter is counted, and the showers drift for as long as the walk took. No other plot or
+  village changes.
+- **The old scenery** (journal.stet). No letter can replace or remove it, or move the post office or
+  a river, even a letter that's been edited into a save. Scenery is every tile that a village starts
+  with but lanes, arcades and bridges.
+- **Undo** (progress.stet). It takes back only the last letter. Undoing the letter that was just
+  posted brings back the village, the weather and the count of letters from before it, however long
+  the player has waited since.
+- **Start over** (progress.stet, app.stet). It clears one village, and only after a yes.
 - **Waiting** (journal.stet). It moves the weather on by a step, builds nothing and costs no letter.
   The count of waits can't overflow.
 - **The album and the seals** (progress.stet). A new game has no seals and no accidents. The album
   gains the word that was built and no other, and counts each accident once. Finishing earns gold
-  within par or if there's no par yet, and otherwise red, unless the village has gold already. Wait,
-  Undo and Start over change neither.
+  within the gold seal's number of letters, or if the village has no such number yet. Otherwise it
+  earns red, unless the village has gold already. Wait, Undo and Start over change neither the album
+  nor the seals.
+
+In making and sending, where a village's *design* is its map, showers, stock and blueprints, and not
+its title:
+
 - **A design** (design.stet, village.stet). It has one post office, on bare grass, at most one
   shower to a row, only stamps in its stock, and at most 8 blueprints, each on its own plot without
-  scenery, the post office or that very tile. Its level has just that map, those showers, that stock
-  and those blueprints, and no hint. An edit adds a blueprint only for a word in the album.
-- **Editing** (progress.stet, app.stet). An edit that changes a design, other than by decorating,
-  clears that village's letters, seal and solution. Until the player has said yes, no edit to a
-  design takes away a letter, what it built, the seal or the link, or changes the gold seal's
-  number. No edit changes another village or the album, and a received village is never edited. A
-  new title changes only the title. A letter or an edit to a design does nothing unless the save is
-  the one that was shown.
-- **Decorating** (design.stet, journal.stet, progress.stet). Painting is decorating just if it keeps
-  the ground, and neither lays nor covers a lane, an arcade or a bridge. If the design allows it,
-  it's done without asking, unless one of the village's letters or its solution's goes to that
-  plot, and then it's refused. Only the design changes in the save. Letters that go to other plots
-  build what they did and leave the same weather, and a solution is still one.
+  scenery, the post office or that very tile. The village is played with exactly that design, and no
+  hint. An edit adds a blueprint only for a word in the album. That an edit within these limits is
+  accepted, and does what its control says, is only tested.
+- **Editing** (progress.stet, app.stet). Any change to a design but decorating clears that village's
+  letters, seal and link. Until the maker has said yes, no change to a design takes away a letter,
+  what it built, the seal or the link, or alters the gold seal's number. No edit changes another
+  village or the album, and a received village is never edited.
+- **The title** (progress.stet). A new title changes nothing else in the save. But a village has no
+  link while its title is blank, and blanking it doesn't ask.
+- **Decorating** (design.stet, journal.stet, progress.stet). It's any painting that keeps the
+  ground, and neither lays nor covers a lane, an arcade or a bridge. Besides the refusals that any
+  edit can get, it's refused on a plot that one of the village's letters was posted to, or one of
+  its best finish's. Otherwise it needs no yes, and changes only the design. The letters build what
+  they did and leave the same weather, and the best finish still finishes the village.
 - **Opening a link** (link.stet, journal.stet, progress.stet). Every village that opens, whoever
-  wrote the link, is within the limits, and has a gold seal for 1 to 30 letters. That many can be
-  posted in it, one after another, and finish it. The page checks this for each link, by playing the
-  link's letters, and what's proved is that the check is right and can't be gone round. Different
-  codes open as different villages, and one that's been received is resumed and not added again.
-- **Giving a link** (link.stet, village.stet). There's one just if the village can be played, its
-  title is within the limits, and its recorded solution finishes this very design in at most 30
-  letters. Play replaces a solution only by a shorter one, and never in a received village. That a
-  link opens as exactly that village is checked on every call, by reading it back before it's given.
+  wrote the link, is within the limits, has a gold seal for 1 to 30 letters, and can be finished in
+  that many. The page checks each link by playing its letters, and what's proved is that the check
+  is right and can't be gone round. Different links open as different villages, and one that's been
+  received before is resumed and not added again.
+- **Giving a link** (link.stet, village.stet). A village has one if it can be played, its title is
+  within the limits, and its recorded best finish completes this very design in at most 30 letters.
+  No other village has. Playing replaces a best finish only by a shorter one, and never in a received
+  village. That a link opens as exactly its village is checked on every call, by reading it back.
 - **Keeping** (progress.stet, app.stet). Making a village, or receiving a new one, adds it unplayed,
-  and is refused just if 30 are kept. Neither of those nor deleting changes another village, its
-  letters, its best result or the album. A village is deleted only after the player has said yes,
-  and only if the save is the one that was shown.
+  unless 30 are kept, when it's refused. A village is deleted only after a yes. None of the three
+  changes another village, its letters, its best result or the album.
 
-Two things that those proofs rely on are checked for the ten villages as the page is built, and
-proved for the ones that players make: that each level lists all of its scenery, and that each
-blueprint has its own plot and starts unbuilt. The compiler also checks
-that only `save.change` and the Mute button write to the browser's storage.
+Post it, Undo, Start over, Delete and changes to a design also have this proved: they do nothing if
+the save has changed since the player saw it, as when another tab has made a move.
+
+The proofs rely on all of a village's scenery being marked to stay, and on each blueprint having its
+own plot and starting unbuilt. That's checked for the ten villages as the page is built, and proved
+for the ones that players make. The compiler also checks that only `save.change` and the Mute button
+write to the browser's storage.
 
 ## What's only tested
 
