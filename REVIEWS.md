@@ -51,3 +51,58 @@ All of it was on the built site in Chromium, and none on a real phone or with a 
 - About 40 sizes of window, 800 letters in the open country, and 30 full postcards. Nothing was slow.
 - A save edited to keep a made village under the id "first_post" shows that village as village 1.
   No play can make one, but README.md called it proved that no save can change the old scenery.
+
+## 2027-01-09, second review, at 32db1db
+
+One bug, in opening links. No edit, preview or link's text was wrong, and nothing panicked. The code
+hasn't changed since the review above, so its findings still stand.
+
+### The bug
+
+**Open several links at once, and some of their villages are lost without a word.**
+
+- Input: three good links, to "Last orders" under the titles One, Two and Three. Open them in three
+  tabs at once, as "Open all" on a folder of bookmarks would. Here a script had Chromium open the
+  tabs, with no pause between them, in a browser that had a save and no kept villages.
+- Right answer: Villages lists all three, or a notice says which link wasn't opened. README.md says
+  that "opening a link adds its village, or resumes it", and that receiving one never changes another.
+- What it did: in one try, Villages listed only Two, even after a reload. All three tabs showed Two,
+  none had a notice, and each had taken its link off the address and out of its history. The player
+  has to notice what's missing, and find those links again.
+- How often: two links lost a village in 7 tries of 10, three in 14 of 16, and five in all 10. With
+  0.3 seconds between the tabs, none was lost in 20 tries.
+- README.md admits that two tabs "can still lose a move", and the review above thought that one
+  person was unlikely to manage it. Here one action does it, and what's lost is a village.
+
+### For the owner to decide
+
+README.md allows each of these, and each was seen.
+
+- **Windows from 560 to 820 wide lose the game, even when they're tall.** That's half of a laptop's
+  screen, or an upright tablet. On a new player's first screen, "Will arrive as RIDGE" is out of
+  sight at 800x900 and 683x657, and at 820x700 so are Wait and Post it. At 768x954 the buttons cover
+  the line about the rain. At 800x900 the stamps also have a needless vertical scroll bar.
+- **A village with exactly five stamps squeezes its brief.** The fifth takes a row of its own. At
+  1366x657, a received village's brief is cut off after "The builder makes", so a newcomer has to
+  scroll a box 65 pixels high to read about rain and waiting. At 1280x720 a title of 40 Ws cuts off
+  its last line. With 4, 6, 8 or 20 stamps, all of that text shows at both sizes.
+- **Delete's question doesn't wrap a long word.** With a title of 40 Ws, at 390x700 or 667x375, about
+  half of the title is cut off and the dialog scrolls sideways. Its buttons stay in sight.
+
+### What was tried
+
+All of it was on the built site in Chromium, and none on a real phone or with a screen reader.
+
+- 4,173 random steps of editing and playing, in 34 copied villages, by mouse at 1280x720 and by touch
+  at 390x700 and 667x375. A separate model agreed on when an edit asks, is refused or only decorates,
+  and on the save, the tiles and the clouds after each step. So did 1,053 previews and 42 links.
+- A link that arrives during a walk, or while Start over, an edit or Delete is asking. Links with a
+  query, escaped dots, broken escapes or a stray last character. A clipboard that refuses.
+- A tab that was frozen, one that came back by Back, and one still running the release from before
+  the workshop. That one said that it couldn't save, and left the made village alone.
+- Finishes in 30 and in 31 letters, with over 1,000 waits before most. 30 villages that are all lanes,
+  with 29 letters each, whose postcards took 2 seconds with the processor slowed four times.
+- Double clicks on Copy, Edit and a blueprint's Remove, and Enter held on Copy, Remove, Delete and
+  Play it again. Typing at the start of a full title.
+- Received villages with 1 to 20 stamps in 20 kinds of window, larger default fonts, dark mode and
+  forced colours.
