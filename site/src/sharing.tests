@@ -8,7 +8,7 @@ import ./page_steps {
   tally, wait_and_post,
 }
 import ./progress { Progress }
-import ./samples { link_b }
+import ./samples { link_b, old_save }
 import ./saved_steps { largest }
 
 with test_tabs
@@ -152,11 +152,6 @@ test "a village that took 31 letters says why it has no link" {
   set_time_limit(120s)
   expect has_no_link(open_with_save(json.encode(largest(31))), "Your best is 31 letters")
 }
-
-// A save as the last release wrote it, with village 1 finished in gold.
-const old_save = `{"level_id":"first_post","journals":{"first_post":{"letters":[`
-  + `{"word":"bridge","plot":23,"waits":2},{"word":"house","plot":16,"waits":3}],"waits":0}},`
-  + `"fewest_letters":{"first_post":2},"accidents":["ridge"]}`
 
 test "a bad link gets a notice until it's dismissed, and the save is the same text" {
   set_time_limit(120s)

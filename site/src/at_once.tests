@@ -1,0 +1,131 @@
+// Tests of tabs that act at the same moment, as they do after "Open all" on bookmarks.
+import json
+import test_tabs { BrowserTab, css, open_blank_tab }
+import ./app
+import ./design
+import ./link
+import ./page_steps { save_key }
+import ./progress { Progress }
+import ./samples { link_b, old_save }
+import ./village { Village }
+
+with test_tabs
+
+// A browser has no lock on its storage. Each tab works on a copy, and hears of the others' writes a
+// little later. So each of these tabs has its own storage, and `agreed` is what they last shared.
+data Browser { tabs: List<BrowserTab>, agreed: Map<Text, Text> }
+
+fn open_browser(save: Str, tab_count: Int) -> Browser {
+  tabs = List.filled_by(tab_count, number => open_blank_tab(browser: "{number}"))
+  for tab in tabs { tab.store(:local, save_key, save) }
+  Browser { tabs, agreed: stored(tabs[0]) }
+}
+
+fn stored(tab: BrowserTab) -> Map<Text, Text> {
+  Map.of(tab.stored_keys(:local), key => (copy key, tab.stored(:local, key) else ""))
+}
+
+fn changed_keys(before: Map<Text, Text>, after: Map<Text, Text>) -> List<Text> {
+  (before.keys() + after.keys()).filter(key => before.get(key) != after.get(key))
+}
+
+// The tabs hear of each other's writes, until there are no more. Of two to one key, the last wins.
+fn Browser.settle(edit self) {
+  loop {
+    copies = @tabs.map(tab => stored(tab))
+    if copies.all(own => own == @agreed) { return }
+    before = copy @agreed
+    for own in copies {
+      for key in changed_keys(before, own) {
+        if own.get(key) is some(text) { @agreed[key] = text } else { _ = @agreed.swap_remove(key) }
+      }
+    }
+
+    for index, tab in @tabs {
+      for key in Set.of(changed_keys(copies[index], @agreed)) {
+        tab.store(:local, key, @agreed.get(key).map(text => text[..]))
+      }
+    }
+  }
+}
+
+fn link_to(title: Str) -> Text {
+  "/#{link.code_for(Village { ..link.read(link_b), title }) else panic("it was finished")}"
+}
+
+fn open_at_once(save: Str, titles: [Text]) -> Browser {
+  var browser = open_browser(save, titles.size)
+  for index, title in titles { browser.tabs[index].visit(link_to(title)) }
+  browser.settle()
+  browser
+}
+
+// The titles of the made and received villages, in alphabetical order.
+fn listed(tab: BrowserTab) -> List<Text> {
+  tab.click("Villages")
+  titles = tab.texts(css(".kept .postcard > span")).sorted()
+  expect tab.count(css("li:first-child > .postcard [aria-label='gold seal']")) == 1
+  tab.click("Close")
+  titles
+}
+
+fn delete(tab: BrowserTab, title: Str) {
+  tab.click("Villages")
+  tab.click("Delete {title}")
+  tab.click("Delete it")
+  tab.click("Close")
+}
+
+// Village 1 has its gold seal, and this many drafts are kept.
+fn save_with(drafts: Int) -> Text {
+  var progress = json.decode<Progress>(old_save)
+  for _ in 0..drafts { expect progress.make("Draft", design.blank()) }
+  progress.go_to("open_country", false)
+  json.encode(progress)
+}
+
+fn says_no_room(tab: BrowserTab) -> Bool {
+  tab.count(css(".toast"), showing: "That link wasn't opened. This browser keeps 30") == 1
+}
+
+test "links that are opened at once each add their village, once" {
+  set_time_limit(120s)
+  titles: List<Text> =
+    each(["One", "Two", "Three"], ["One", "Two", "Three", "Four", "Five"], ["One", "One", "One"])
+  expected = if titles[1] == "One" { titles[..1].sorted() } else { titles.sorted() }
+  for tab in open_at_once(old_save, titles).tabs {
+    expect listed(tab) == expected and tab.count(css(".toast")) == 0 and tab.address() == "/"
+    tab.reload()
+    expect listed(tab) == expected
+  }
+}
+
+test "a village that's deleted stays deleted, though the tab that opened it is still open" {
+  set_time_limit(120s)
+  var browser = open_at_once(old_save, ["One", "Two", "Three"])
+  tabs = copy browser.tabs
+  delete(tabs[each(0..3)], "Two")
+  browser.settle()
+  for tab in tabs {
+    expect listed(tab) == ["One", "Three"]
+    page_steps.open_village(tab, "One")
+    tab.click("Wait")
+    browser.settle()
+    tab.reload()
+    browser.settle()
+  }
+
+  for tab in tabs { expect listed(tab) == ["One", "Three"] }
+}
+
+test "with room for one of three links, the other two tabs say that there's no room" {
+  set_time_limit(120s)
+  titles: List<Text> = ["One", "Two", "Three"]
+  tabs = open_at_once(save_with(29), titles).tabs
+  expect tabs.count(tab => says_no_room(tab)) == 2
+  winner = tabs.find_where(tab => not says_no_room(tab)) else panic("one had room")
+  for tab in tabs {
+    tab.reload()
+    expect listed(tab) == List<Text>.filled(29, "Draft") + [titles[winner]]
+  }
+}
