@@ -1,10 +1,11 @@
 // Tests of tabs that act at the same moment, as they do after "Open all" on bookmarks.
 import json
+import random
 import test_tabs { BrowserTab, css, open_blank_tab }
 import ./app
 import ./design
 import ./link
-import ./page_steps { save_key }
+import ./page_steps { open_village, save_key, tally, wait_and_post }
 import ./progress { Progress }
 import ./samples { link_b, old_save }
 import ./village { Village }
@@ -108,7 +109,7 @@ test "a village that's deleted stays deleted, though the tab that opened it is s
   browser.settle()
   for tab in tabs {
     expect listed(tab) == ["One", "Three"]
-    page_steps.open_village(tab, "One")
+    open_village(tab, "One")
     tab.click("Wait")
     browser.settle()
     tab.reload()
@@ -127,5 +128,67 @@ test "with room for one of three links, the other two tabs say that there's no r
   for tab in tabs {
     tab.reload()
     expect listed(tab) == List<Text>.filled(29, "Draft") + [titles[winner]]
+  }
+}
+
+type Move = rest | post | make | delete
+
+test "whatever else a tab does meanwhile, a link loses no village or letter without a word" {
+  set_time_limit(300s)
+
+  // A session takes seconds, so there are a few long ones, and not hundreds of generated ones.
+  (seed, drafts) = each((1, 0), (2, 26), (3, 28))
+  var rng = random.new(seed)
+  var browser = open_browser(save_with(drafts), 4)
+  (player, openers) = (copy browser.tabs[0], copy browser.tabs[1..])
+  player.visit("/")
+  player.click("Mute")
+  browser.settle()
+
+  var titles = List<Text>.filled(drafts, "Draft"), letters = Map<Text, Int>()
+  for _ in 0..8 {
+    // The player's tab makes a move, and before they hear of it the others each open a link.
+    received = letters.keys()
+    chosen = received.get(rng.below(received.size + 1))
+    match (Move.all[rng.below(Move.all.size)], chosen) {
+      (:post, some(title)) => {
+        open_village(player, title)
+        wait_and_post(player, 0, "C5")
+        letters[title] += 1
+      }
+      (:delete, some(title)) => {
+        delete(player, title)
+        titles.retain(other => other != title)
+        _ = letters.swap_remove(title)
+      }
+      (:make, _) if titles.size < 30 => {
+        page_steps.make_village(player)
+        titles.push("Untitled")
+      }
+      else => {}
+    }
+
+    opened = openers.map(_ => "No. {rng.below(7)}")
+    for index, tab in openers { tab.visit(link_to(opened[index])) }
+    browser.settle()
+
+    for index, tab in openers {
+      title = opened[index]
+      if says_no_room(tab) {
+        expect listed(tab).size == 30 and not listed(tab).has(title)
+        tab.click("OK")
+      } else if not titles.has(title) {
+        titles.push(title)
+        letters[title] = 0
+      }
+    }
+
+    if rng.below(2) == 0 { browser.tabs[rng.below(4)].reload() }
+    expect titles.size <= 30 and listed(player) == titles.sorted()
+  }
+
+  for title, count in letters {
+    open_village(player, title)
+    expect tally(player) == "{count.with_noun("letter", "letters")} sent · gold seal for 2"
   }
 }

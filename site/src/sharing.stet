@@ -38,6 +38,9 @@ pub action copy_link() {
 
 // Opens the link in the page's address, if there is one. Returns whether its village now shows.
 pub fn open_link() -> Bool {
+  // A tab that's loading has an old copy of the save, and would write that over other tabs' work.
+  claim never uses save.change
+
   code = router.fragment()
   if code.is_empty() { return false }
 
