@@ -98,6 +98,8 @@ These come from the tickets:
 - Opening a link adds its village, or resumes it. A received village can be copied, but not edited.
   Its brief says that the builder makes whatever arrives, that rain washes letters off, and that it
   can pay to wait.
+- Of links that are opened at once, each has its village kept, once, or its tab says why it wasn't
+  opened. Opening a link never undoes a move in another tab, and a deleted village stays deleted.
 - A browser keeps 30, and drops none to make room. Deleting one asks first. Making, receiving or
   deleting a village never changes another, its progress, its seal or the album.
 
@@ -122,6 +124,12 @@ These were decided here:
 - The village comes after the link's `#`, which a browser doesn't send to a server. The page takes
   it off the address once it's been opened or refused. The longest is 1,817 characters, which leaves
   180 for the page's own address.
+- Opening a link doesn't write the save. The link is stored under a key of its own, which begins
+  "rain-on-the-plans.link.". Every tab shows its village at once, and the next move in any tab
+  writes it to the save and removes that key.
+- If links that are opened at once compete for the last room, all tabs agree on which get it. A tab
+  that loses may show its village for a moment before it says so. If it's closed or reloaded in that
+  moment, its link waits unseen, and is opened when there's room.
 - A notice of a refused link, or of having no room, stays until it's dismissed or the next replaces
   it. If the browser won't copy a link, the page shows it to be copied by hand.
 - Whether a village is being edited is saved, as the choice of village is. So a reload comes back
@@ -129,6 +137,18 @@ These were decided here:
   edit but the title's do nothing but catch up, and say so.
 - These villages are in the same save as the rest. One that's been edited there to break the rules
   for a map, showers, stock or blueprints makes the save unreadable.
+
+A village can still be lost in these ways:
+
+- Two tabs make a move within milliseconds, and the move that's lost is the one that made the
+  village. Or it's the first move after the village's link was opened, and the other tab hadn't yet
+  heard of that link.
+- Storage is full or blocked, and the page is left before a move has been saved. The page says that
+  it couldn't save.
+- The save can't be read. The page says so, and keeps only the latest such text.
+- A tab that's still running an older release writes over the save.
+- The browser's data is cleared, or the browser is killed before it has written to disk, which can
+  take it a minute.
 
 ## What's proved
 
@@ -203,14 +223,19 @@ its title:
 - **Keeping** (progress.stet, app.stet). Making a village, or receiving a new one, adds it unplayed,
   unless 30 are kept, when it's refused. A village is deleted only after a yes. None of the three
   changes another village, its letters, its best result or the album.
+- **Links that are waiting for a move** (progress.stet, sharing.stet). However many there are, each
+  is taken in unless 30 villages are kept, and one that's newly taken in has its village kept. They
+  change no village that was there, no letter, no best result and not the album. One that the save
+  has noted as taken in adds nothing again. Opening a link never calls the code that writes the
+  save. Storing the links, and telling a tab that there's no room, are only tested.
 
 Post it, Undo, Start over, Delete and changes to a design also have this proved: they do nothing if
 the save has changed since the player saw it, as when another tab has made a move.
 
 The proofs rely on all of a village's scenery being marked to stay, and on each blueprint having its
 own plot and starting unbuilt. That's checked for the ten villages as the page is built, and proved
-for the ones that players make. The compiler also checks that only `save.change` and the Mute button
-write to the browser's storage.
+for the ones that players make. The compiler also checks that only `save.change`, the inbox of links
+and the Mute button write to the browser's storage.
 
 ## What's only tested
 
@@ -238,6 +263,9 @@ storage. Nor do they show that the search for a route ends, or never panics.
 - That the album's recipes work, and that a key that's held down costs at most one letter.
 - What happens on a reload, with two tabs that miss each other's moves, with full storage and with a
   damaged or edited save. Two tabs that save within milliseconds can still lose a move.
+- That links that are opened at once lose nothing, with or without room, while another tab posts,
+  makes or deletes. The tests give each tab its own copy of storage, and merge the copies afterwards.
+  Real tabs in Chromium were tried by hand.
 - That an unreadable save is told of and kept exactly, whichever move replaces it, and whether or
   not the tab heard of it. Sessions of damage, moves and reloads are drawn at random.
 - That the game stays in sight at 844x390 and 667x375, through all ten villages and with each of the
@@ -267,7 +295,7 @@ All of it is in site/src.
 | level, levels, journal, progress | The villages, and what's saved |
 | design, village, link | Villages that players make, and how they're sent |
 | trip, wording, families | What the page acts out and says |
-| play, making, sharing, save, keys, sound | The page's state |
+| play, making, sharing, save, inbox, keys, sound | The page's state |
 | app, map/, desk/, dialogs/, workshop/ | The views, each with its style sheet |
 | art/ | The drawings, whose paints are in site/paints.css |
 

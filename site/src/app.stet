@@ -13,6 +13,7 @@ import ./dialogs/clearing { ask_to_start_over }
 import ./dialogs/frame { Frame }
 import ./dialogs/help { Help }
 import ./dialogs/villages { Villages }
+import ./inbox
 import ./keys
 import ./making
 import ./map/board { Board, DraftBoard }
@@ -35,7 +36,7 @@ claim before Progress.revise_as_seen(_, _, _, may_clear) {
 claim before Progress.delete_as_seen(_, _, _) { dialog.confirm returned true }
 
 // Only `save.change` looks at what it's about to replace, so no move may go round it.
-claim never uses Storage.set except [save.change, sound.toggle]
+claim never uses Storage.set except [save.change, inbox.add, inbox.remove, sound.toggle]
 
 type Folder = villages | album | help
 

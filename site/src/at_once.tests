@@ -5,7 +5,7 @@ import test_tabs { BrowserTab, css, open_blank_tab }
 import ./app
 import ./design
 import ./link
-import ./page_steps { open_village, save_key, tally, wait_and_post }
+import ./page_steps { open_village, open_with_save, save_key, tally, wait_and_post }
 import ./progress { Progress }
 import ./samples { link_b, old_save }
 import ./village { Village }
@@ -172,10 +172,11 @@ test "whatever else a tab does meanwhile, a link loses no village or letter with
     for index, tab in openers { tab.visit(link_to(opened[index])) }
     browser.settle()
 
+    var refused = List<Text>()
     for index, tab in openers {
       title = opened[index]
       if says_no_room(tab) {
-        expect listed(tab).size == 30 and not listed(tab).has(title)
+        refused.push(title)
         tab.click("OK")
       } else if not titles.has(title) {
         titles.push(title)
@@ -185,10 +186,35 @@ test "whatever else a tab does meanwhile, a link loses no village or letter with
 
     if rng.below(2) == 0 { browser.tabs[rng.below(4)].reload() }
     expect titles.size <= 30 and listed(player) == titles.sorted()
+    expect refused.all(title => titles.size == 30 and not titles.has(title))
   }
 
   for title, count in letters {
     open_village(player, title)
     expect tally(player) == "{count.with_noun("letter", "letters")} sent · gold seal for 2"
   }
+}
+
+test "a link that's crowded out after its tab has closed waits until there's room" {
+  set_time_limit(120s)
+  tab = open_with_save(save_with(29))
+  for place, title in ["One", "Two"] {
+    tab.store(:local, "{save_key}.link.{place}.closed", link_to(title)[2..])
+  }
+
+  expect listed(tab)[29..] == ["One"] and tab.count(css(".toast")) == 0
+  delete(tab, "One")
+  expect listed(tab)[29..] == ["Two"]
+}
+
+test "a link that a move has saved isn't opened again by a tab that still finds it in the inbox" {
+  tab = open_with_save(old_save)
+  tab.visit(link_to("One"))
+  inbox = stored(tab).filter((key, _) => key.contains(".link."))
+  expect inbox.size == 1
+  delete(tab, "One")
+  for key, code in inbox { tab.store(:local, key, code) }
+  expect listed(tab) == []
+  tab.visit(link_to("One"))
+  expect listed(tab) == ["One"]
 }

@@ -2,6 +2,7 @@
 import browser
 import router
 import widgets/toasts
+import ./inbox
 import ./link
 import ./making
 import ./play
@@ -51,7 +52,27 @@ pub fn open_link() -> Bool {
     return false
   }
 
-  is_kept = save.change(saved => saved.receive(village))
-  if is_kept { play.arrive() } else { making.tell("That link wasn't opened. {wording.no_room}") }
-  is_kept
+  var trial = save.latest()
+  if not trial.receive(village) {
+    making.tell(wording.no_room_for_link)
+    return false
+  }
+
+  if not inbox.add(code, village) { making.tell(wording.link_not_saved) }
+  play.arrive()
+  true
+}
+
+// A link that found room may turn out to have lost it to another tab, at the same moment.
+live crowded_out = inbox.arrivals
+  .map(arrival => copy arrival.id)
+  .filter(id => inbox.opened_here.has(id) and not save.progress.taken_in.has(id))
+
+task refuse_crowded_out {
+  restart on @crowded_out
+
+  for id in copy @crowded_out {
+    inbox.remove(id)
+    making.tell(wording.no_room_for_link)
+  }
 }

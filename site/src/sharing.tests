@@ -178,8 +178,42 @@ test "a link that's opened on an unreadable save doesn't replace it untold or un
   tab.store(:local, save_key, "zebra")
   tab.visit("/#{link_b}")
   expect tab.has_text(css(".toast"), "couldn't be read, so this is a new game")
+  expect tab.stored(:local, save_key) == "zebra"
+  tab.click("Wait")
   expect tab.stored(:local, "{save_key}.unread") == "zebra"
   expect tab.texts(css(".commission h2")) == ["Last orders"]
+}
+
+test "a link's village outlasts a reload, and the next move takes it from the inbox to the save" {
+  tab = open_tab("/#{link_b}")
+  tab.reload()
+  expect tab.texts(css(".commission h2")) == ["Last orders"]
+    and tab.is_visible("To the builder at …")
+  tab.click("Wait")
+  expect tab.stored_keys(:local) == [save_key]
+  expect json.decode<Progress>(tab.stored(:local, save_key) else "").level().title == "Last orders"
+}
+
+test "with storage full, a link opens and says that it isn't saved, until a move saves it" {
+  tab = open_with_save(old_save)
+  tab.set_storage_full(true)
+  tab.visit("/#{link_b}")
+  expect tab.has_text(css(".toast"), "couldn't be saved on this device, so keep the link")
+  wait_and_post(tab, 1, "E4")
+  tab.set_storage_full(false)
+  tab.click("Wait")
+  tab.reload()
+  expect built(tab, "E4") == "ale" and kept_postcards(tab).size == 1
+}
+
+test "moves that can't be saved neither lose a link's village nor keep going back to it" {
+  tab = open_with_save(old_save)
+  tab.visit("/#{link_b}")
+  tab.set_storage_full(true)
+  for _ in 0..2 { open_village(tab, "2. Happy accidents") }
+  expect tab.texts(css(".commission h2")) == ["2. Happy accidents"]
+  tab.reload()
+  expect kept_postcards(tab) == ["Last orders: Received · gold seal for 2"]
 }
 
 test "a copy of village 1 is finished, sent and deleted, and an old save is as it was" {

@@ -94,4 +94,6 @@ pub table link_refusal(flaw: Flaw) -> Str {
 }
 
 pub const no_room = "This browser keeps 30 villages, and has no room for another. Delete one first."
+pub const no_room_for_link = "That link wasn't opened. {no_room}"
+pub const link_not_saved = "That link's village couldn't be saved on this device, so keep the link."
 pub const caught_up = "Another tab has moved the game on, so nothing was changed. Please try again."

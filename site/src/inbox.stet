@@ -1,0 +1,56 @@
+// The links that have been opened since the last move. Each has a key of its own in the browser's
+// storage, so tabs that open links at once can't write over each other, or over the save.
+import page
+import ./link
+import ./progress { Arrival }
+import ./village { Village }
+
+// A key ends with the link's id, which is its place in the queue and a random part to settle ties.
+const prefix = "rain-on-the-plans.link."
+
+var stored: List<Arrival> = read_all([])
+
+// The browser wouldn't store these, so only this tab has them.
+var unstored: List<Arrival> = []
+
+// Every tab has them in the same order, so all agree on which there's room for.
+pub live arrivals = (@stored + @unstored).sorted_by(arrival => (place(arrival.id), arrival.id[..]))
+
+// The ids of the links that this tab opened.
+pub var opened_here: List<Text> = []
+
+// An id that's been edited by hand goes first.
+fn place(id: Str) -> Int { u32.of(id.cut('.').0.to_int() else 0) else 0 }
+
+// Returns false if the browser wouldn't store it.
+pub fn add(code: Str, village: Village) -> Bool {
+  proved require village.is_received and link.is_fit_to_send(village)
+
+  last_place = @arrivals.last().map(arrival => place(arrival.id)) else 0
+  arrival = Arrival("{last_place + 1}.{page.uuid()}", village)
+  @opened_here.push(arrival.id)
+  is_stored = Storage.set(:local, "{prefix}{arrival.id}", code)
+  if is_stored { @stored.push(arrival) } else { @unstored.push(arrival) }
+  is_stored
+}
+
+pub fn remove(id: Str) {
+  _ = Storage.set(:local, "{prefix}{id}", none)
+  @stored.retain(arrival => arrival.id != id)
+  @unstored.retain(arrival => arrival.id != id)
+}
+
+pub fn read_again() { @stored = read_all(@stored) }
+
+// Reading a link plays its letters, so one that's `known` isn't read twice.
+fn read_all(known: [Arrival]) -> List<Arrival> {
+  Storage.keys(:local).filter_map(key => {
+    id = try key.strip_prefix(prefix)
+    known.first_where(arrival => arrival.id == id) else read(id)
+  })
+}
+
+fn read(id: Str) -> Arrival? {
+  village = link.read(try Storage.get(:local, "{prefix}{id}")) catch _ { return none }
+  Arrival(id, village)
+}
