@@ -1,6 +1,6 @@
 // Tests that the game is in sight on an upright phone, and on a small laptop.
 import json
-import test_tabs { css }
+import test_tabs { BrowserTab, css }
 import ./app
 import ./design { Sketch }
 import ./grid { address }
@@ -62,10 +62,9 @@ test "a received village's whole brief is in sight" {
 test "a long title, 20 stamps and 8 blueprints leave the game in sight, in any weather" {
   set_time_limit(300s)
   title = each("W".repeat(40), longest_title)
-  crowded = Village { ..(largest(8).own_village() else panic("it was made")), title }
   phone = each_window()
   tab = phone.tab
-  tab.visit("/#{link.code_for(crowded) else panic("it was finished")}")
+  receive_crowded(tab, title)
   expect tab.texts(css(".commission h2")) == [title] and is_brief_showing(phone, ".commission > p")
   expect tab.count(css(".stamps button")) == 20 and tab.count(css(".wish")) == 8
   expect not tab.overflows_horizontally(css("html, .commission"))
@@ -92,4 +91,47 @@ test "the longest answer fits the envelope of a village with many stamps" {
   expect tab.is_visible("The rain will take S at C4, B at D4, T at E4.")
   expect tab.is_visible("That's the plan!")
   expect_all_in_sight(phone)
+}
+
+const ticket_windows: List<(Int, Int)> = [
+  (540, 640), (500, 640), (559, 640), (560, 550), (360, 550), (375, 553),
+  (683, 657), (768, 954), (800, 900), (820, 700), (821, 550), (1366, 625),
+]
+
+fn expect_in_sight_in(phone: Phone, windows: [(Int, Int)]) {
+  for (width, height) in windows {
+    phone.tab.resize(width, height)
+    expect_all_in_sight(Phone { ..phone, width, height })
+  }
+}
+
+// Opens a link to a village with 20 stamps and 8 blueprints.
+fn receive_crowded(tab: BrowserTab, title: Str) {
+  crowded = Village { ..(largest(8).own_village() else panic("it was made")), title }
+  tab.visit("/#{link.code_for(crowded) else panic("it was finished")}")
+}
+
+test "ordinary windows show a new player's first answer" {
+  set_time_limit(120s)
+  phone = open_phone(1280, 720)
+  expect phone.tab.is_visible("Will arrive as RIDGE")
+  expect_in_sight_in(phone, ticket_windows)
+}
+
+test "ordinary windows show village 10's answer" {
+  set_time_limit(120s)
+  phone = open_phone(1280, 720)
+  open_village(phone.tab, "10. The edge of the world")
+  phone.tab.click(plot("E2"))
+  expect phone.tab.is_visible("Will arrive as RIDE")
+  expect_in_sight_in(phone, ticket_windows)
+}
+
+test "ordinary windows show the answer in a village with a long title, 20 stamps and 8 blueprints" {
+  set_time_limit(120s)
+  phone = open_phone(1280, 720)
+  receive_crowded(phone.tab, "W".repeat(40))
+  phone.tab.click(css(".commission li:last-child .wish"))
+  expect promised(phone.tab).size == 1
+  expect_in_sight_in(phone, ticket_windows)
 }
