@@ -1,8 +1,9 @@
 // Tests that the game is in sight on an upright phone, and on a small laptop.
 import json
+import random
 import test_tabs { BrowserTab, css }
 import ./app
-import ./design { Sketch }
+import ./design { Design, Sketch }
 import ./grid { address }
 import ./levels
 import ./link
@@ -11,6 +12,7 @@ import ./samples { last_orders, link_b }
 import ./saved_steps { largest, longest_title, made }
 import ./sideways { Phone, is_inside, open_phone }
 import ./village { Village }
+import ./words { Word }
 
 with test_tabs
 
@@ -134,4 +136,86 @@ test "ordinary windows show the answer in a village with a long title, 20 stamps
   phone.tab.click(css(".commission li:last-child .wish"))
   expect promised(phone.tab).size == 1
   expect_in_sight_in(phone, ticket_windows)
+}
+
+// "Last orders" with this many stamps, of which STABLE is the first.
+fn with_stamps(count: Int) -> Sketch {
+  others = Word.all.filter(word => word.is_stocked and word != :stable)
+  Sketch { ..last_orders(), stock: [Word.stable] + others[..count - 1] }
+}
+
+fn receive(tab: BrowserTab, title: Str, design: Design) {
+  village = Village { ..link.read(link_b), title, design }
+  tab.visit("/#{link.code_for(village) else panic("it was finished")}")
+}
+
+// The smallest windows, each side of where a style sheet changes, and others that are drawn.
+fn windows_to_try(seed: Int) -> List<(Int, Int)> {
+  var rng = random.new(seed), windows = List<(Int, Int)>()
+  for width in [360, 559, 560, 820, 821, 1920] {
+    for height in [550, 639, 640, 820, 821, 881] { windows.push((width, height)) }
+  }
+
+  for _ in 0..20 { windows.push((360 + rng.below(700), 550 + rng.below(500))) }
+  windows
+}
+
+type Scene = longest_answer | longest_refusal | crowded | own | hint | notices
+
+test "any window from 360x550 shows the game in any village, with plots of 24 pixels or more" {
+  set_time_limit(300s)
+  (scene, stamps) = each(
+    (Scene.longest_answer, 1),
+    (Scene.longest_answer, 5),
+    (Scene.longest_answer, 7),
+    (Scene.longest_answer, 20),
+    (Scene.longest_refusal, 4),
+    (Scene.longest_refusal, 20),
+    (Scene.crowded, 20),
+    (Scene.own, 8),
+    (Scene.hint, 7),
+    (Scene.notices, 4),
+  )
+  phone = open_phone(1280, 720)
+  tab = phone.tab
+  set_up(tab, scene, with_stamps(stamps))
+  expect tab.count(css(".stamps button")) == stamps
+  for (width, height) in windows_to_try(Int(scene) * 100 + stamps) {
+    expect_in_sight_in(phone, [(width, height)])
+    first_plot = tab.bounding_box(plot("A1"))
+    expect first_plot.width >= 24.0 and first_plot.height >= 24.0
+    expect tab.bounding_box(css(".commission")).height >= 48.0
+    expect tab.bounding_box(css(".page")).height <= F64(height)
+    needed = tab.bounding_boxes(css(".envelope, .controls"))
+    for notice in tab.bounding_boxes(css(".toasts, #notices")) {
+      expect not needed.any(part => part.overlaps(notice))
+    }
+  }
+}
+
+fn set_up(tab: BrowserTab, scene: Scene, stocked: Design) {
+  match scene {
+    :crowded => receive_crowded(tab, longest_title)
+    :own => tab.store(:local, save_key, json.encode(made("W".repeat(40), stocked)))
+    :hint => {
+      open_village(tab, "10. The edge of the world")
+      tab.click(css(".hint"))
+    }
+    else => receive(tab, "W".repeat(40), stocked)
+  }
+
+  tab.click(plot(if scene == :longest_refusal { "I1" } else { "E4" }))
+  if scene == :longest_refusal { expect tab.has_text(css(".note"), "can't get there") }
+  if scene == :longest_answer {
+    tab.click("Wait")
+    expect tab.is_visible("The rain will take S at C4, B at D4, T at E4.")
+  }
+
+  if scene == :notices {
+    tab.visit("/#damaged")
+    tab.store(:local, save_key, "unreadable")
+    tab.set_storage_full(true)
+    tab.click("Wait")
+    expect tab.count(css(".toast")) == 2 and tab.has_text(css("#notices"), "couldn't be saved")
+  }
 }
