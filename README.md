@@ -66,11 +66,15 @@ These were decided here, where it's silent:
 - On a phone on its side, the whole map, the envelope, Wait and Post it are in sight together, and
   the page doesn't scroll. The brief and the stamps scroll by themselves, and notices go over the
   brief. That layout is for any window from 560 to 960 pixels wide and up to 450 high.
-- At 390x700 and at 1280x720, the whole map, the envelope, Wait and Post it are in sight together,
-  in any village. The brief gets the height that's left, scrolls by itself if it needs more, and
-  scrolls to a hint that's opened. That's in any window at least 640 pixels high that's under 560 or
-  over 820 wide. A phone up to 820 high has a smaller desk, and so does a village with over 7
-  stamps in a wide window up to 880 high.
+- In any window at least 360 pixels wide and 550 high, in any village, the whole map, the envelope's
+  answer with its line about the rain, Wait and Post it are in sight together, and none covers
+  another. The map may shrink, but a plot is at least 24 pixels across. The brief gets the height
+  that's left, scrolls by itself if it needs more, and scrolls to a hint that's opened. The stamps
+  may scroll too. A notice may lie over the brief or the map until it goes, but not over the
+  envelope or its buttons. Smaller windows, but for a phone on its side, may have to be scrolled.
+- Up to 820 wide, the desk is under the map in an upright window, and otherwise beside it. It's
+  smaller if such a window is up to 820 high, in any window from 550 to 640 high, and for a village
+  with over 7 stamps in a wide window up to 880 high.
 - The first release let a letter replace an old boat. Such a save gets its boat back, and that
   letter builds nothing, but takes as long as it did. So later letters arrive as they did, unless
   one crossed what it built. That one may build nothing, and those after it may meet other weather.
@@ -274,6 +278,9 @@ storage. Nor do they show that the search for a route ends, or never panics.
 - That it's in sight at 390x700 and 1280x720 as each of the eleven starts, with or without its hint,
   and in a received village with the longest title, 20 stamps and 8 blueprints. That a received
   village's brief says what the game is, and the workshop that scenery is free.
+- That it's in sight in windows from 360x550 up: at 12 ordinary sizes, on each side of every size at
+  which the layout changes, and at sizes drawn at random. That's with 1 to 20 stamps, the longest
+  answer and refusal, and notices, in Chromium at the browser's usual size of text.
 - That the lowest toll is the rule for ties as it's worded above, and is the route that the first
   release took. Both are compared with slower searches, on random maps.
 - That the first release's saves give the same villages. saves.tests records two of them, every

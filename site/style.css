@@ -25,6 +25,19 @@
 @media (max-width: 820px) { .toasts { --toasts-inset: 42px auto auto 12px } }
 .toast { background: var(--paper); font: 16px/1.3 var(--font-heading) }
 
+/* Where the game fits the window, no notice reaches the envelope or its buttons. Stet's own, such as
+   that a move couldn't be saved, go over the brief. */
+@media (min-height: 550px) {
+  .toasts { max-height: 14rem !important; overflow-y: auto }
+  #notices { inset: 52px 8px auto auto; width: 16rem }
+}
+
+/* Beside a small desk, there's room for news under the map. */
+@media (max-width: 820px) and (min-height: 550px) and (orientation: landscape) {
+  .game ~ * .toasts { --toasts-inset: auto auto 8px 4px; width: calc(100% - var(--desk-width) - 20px) }
+  .toast { gap: 4px; padding-inline: 8px 4px; font-size: 14px }
+}
+
 /* On a phone's side the brief is short, and what doesn't fit over it has to scroll. The list
    sets a max-height of its own inline. */
 @media (min-width: 560px) and (max-width: 960px) and (max-height: 450px) {

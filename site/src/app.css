@@ -36,18 +36,28 @@ main {
 }
 
 /* The game fits the window. Its brief gets the height that's left, and scrolls if it needs more. */
-@media (min-width: 821px) and (min-height: 640px) {
+@media (min-height: 550px) {
   .game { height: calc(100dvh - 80px); grid-template-rows: minmax(0, max-content) 1fr }
 }
 
-@media (max-width: 559px) and (min-height: 640px) {
+/* The map shares the height with the brief. Its size depends only on the window, so that it doesn't
+   move under a finger. */
+@media (max-width: 820px) and (min-height: 550px) {
   .page:has(.game) { padding-bottom: 0 }
-  .game { height: calc(100dvh - 48px); grid-template-rows: minmax(4rem, max-content) max-content 1fr; gap: 2px }
+  .game { height: calc(100dvh - 48px); grid-template-rows: minmax(0, max-content) max-content 1fr; gap: 2px }
   .game .desk { gap: 3px }
+  .game :global(.board) { max-width: max(230px, (100dvh - 18rem) * .96); margin-inline: auto }
+}
+
+/* A small window that's wider than it's high has more room for the map beside the desk. */
+@media (max-width: 820px) and (min-height: 550px) and (orientation: landscape) {
+  .page { --desk-width: min(18rem, 52vw) }
+  .game { grid-template: "map brief" minmax(0, max-content) "map desk" 1fr / minmax(0, 1fr) var(--desk-width); gap: 6px 12px }
+  .game :global(.board) { max-width: none }
 }
 
 /* A crowded village has several rows of stamps, so on a laptop its brief and desk are smaller. */
-@media (min-width: 821px) and (min-height: 640px) and (max-height: 880px) {
+@media (min-width: 821px) and (min-height: 550px) and (max-height: 880px) {
   .crowded, .crowded .desk { row-gap: 8px }
 }
 

@@ -52,7 +52,14 @@ p { margin: 0 }
   :global(.crowded) .outcome :global(.picture) { width: 64px }
 }
 
-@media (max-width: 559px) and (max-height: 820px), (min-width: 560px) and (max-width: 960px) and (max-height: 450px) {
+/* In a short window, every village has that smaller envelope. */
+@media (min-width: 821px) and (min-height: 550px) and (max-height: 640px) {
+  .envelope { height: 10.5rem; padding: 4px 10px }
+  .writing { padding: 0 0 2px; font-size: 28px }
+  .outcome :global(.picture) { width: 64px }
+}
+
+@media (max-width: 820px) and (max-height: 820px), (min-width: 560px) and (max-width: 960px) and (max-height: 450px) {
   .envelope { height: 8.5rem; padding: 2px 8px; border-width: 5px }
   .to { font-size: 14px }
   .writing { padding: 0 0 2px; font-size: 22px }
