@@ -219,3 +219,12 @@ fn set_up(tab: BrowserTab, scene: Scene, stocked: Design) {
     expect tab.count(css(".toast")) == 2 and tab.has_text(css("#notices"), "couldn't be saved")
   }
 }
+
+test "five stamps leave room for a received village's brief on a laptop" {
+  set_time_limit(120s)
+  phone = open_phone(1366, 657)
+  five = Sketch { ..last_orders(), stock: [:stable, :lane, :arcade, :plane, :bridge] }
+  receive(phone.tab, "Last orders", five)
+  expect phone.tab.has_text(css(".commission > p"), "it can pay to wait")
+  expect is_brief_showing(phone, ".commission > p")
+}
