@@ -228,3 +228,20 @@ test "five stamps leave room for a received village's brief on a laptop" {
   expect phone.tab.has_text(css(".commission > p"), "it can pay to wait")
   expect is_brief_showing(phone, ".commission > p")
 }
+
+test "a laptop shows what the game is, and every stamp, however many stamps there are" {
+  set_time_limit(300s)
+  (title, width, height) = each(("Last orders", 1366, 657), ("W".repeat(40), 1280, 720))
+  phone = open_phone(width, height)
+  for count in 1..=20 {
+    receive(phone.tab, title, with_stamps(count))
+    expect phone.tab.count(css(".stamps button")) == count
+    expect is_brief_showing(phone, ".commission h2") and is_brief_showing(phone, ".commission > p")
+    expect_all_in_sight(phone)
+
+    // The first is the chosen one, which is tilted.
+    stamps = phone.tab.bounding_boxes(css(".stamps button"))
+    desk = phone.tab.bounding_box(css(".desk"))
+    expect stamps[1..].all(stamp => is_inside(stamp, desk))
+  }
+}
