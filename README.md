@@ -101,7 +101,8 @@ These come from the tickets:
   breaks a limit or doesn't show that is refused with a notice, and the save is untouched.
 - Opening a link adds its village, or resumes it. A received village can be copied, but not edited.
   Its brief says that the builder makes whatever arrives, that rain washes letters off, and that it
-  can pay to wait.
+  can pay to wait. With any number of stamps, that shows without scrolling at 1366x657 under a title
+  of one line, and at 1280x720 under one of 40 Ws.
 - Of links that are opened at once, each has its village kept, once, or its tab says why it wasn't
   opened. Opening a link never undoes a move in another tab, and a deleted village stays deleted.
 - A browser keeps 30, and drops none to make room. Deleting one asks first. Making, receiving or
@@ -277,7 +278,8 @@ storage. Nor do they show that the search for a route ends, or never panics.
   Chromium with a touch screen emulated, and not on a real phone.
 - That it's in sight at 390x700 and 1280x720 as each of the eleven starts, with or without its hint,
   and in a received village with the longest title, 20 stamps and 8 blueprints. That a received
-  village's brief says what the game is, and the workshop that scenery is free.
+  village's brief says what the game is, and shows that on a laptop with each number of stamps. That
+  the workshop says that scenery is free.
 - That it's in sight in windows from 360x550 up: at 12 ordinary sizes, on each side of every size at
   which the layout changes, and at sizes drawn at random. That's with 1 to 20 stamps, the longest
   answer and refusal, and notices, in Chromium at the browser's usual size of text.

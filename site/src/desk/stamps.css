@@ -29,7 +29,7 @@ button[aria-pressed=true] { background: var(--post-red); color: #fff; rotate: -3
 
 /* A short window may not have room for all the rows. */
 @media (min-width: 821px) and (min-height: 550px) and (max-height: 640px) {
-  .stamps { max-height: max(4rem, 100dvh - 27rem); margin: -4px; padding: 4px; overflow-y: auto; scrollbar-width: thin }
+  .stamps.many { max-height: max(4rem, 100dvh - 27rem); margin: -4px; padding: 4px; overflow-y: auto; scrollbar-width: thin }
 }
 
 @media (max-width: 820px) {

@@ -3,7 +3,8 @@ import ../art/tile { Picture }
 import ../play
 
 pub view Stamps() {
-  <div class="stamps" class.many={play.level.stock.size > 5} role="group" aria-label="Words">
+  // Only four large stamps fit in a row, and a second row of them would squeeze the brief.
+  <div class="stamps" class.many={play.level.stock.size > 4} role="group" aria-label="Words">
     for word in play.level.stock {
       <button
         class="plain"
