@@ -4,15 +4,16 @@ import test_tabs { BrowserTab, css, open_tab }
 import ./app
 import ./page_steps {
   built, click_times, copied, has_no_link, kept_postcards, open_finished_in_two, open_village,
-  open_with_save, plot, promised, put, refusal, save_key, send, tally, wait_and_post,
+  open_with_save, play_again, plot, promised, put, refusal, save_key, send, tally, wait_and_post,
 }
-import ./samples { last_orders, link_b }
+import ./samples { last_orders, link_b, two_ways }
 import ./saved_steps { made }
 
 with test_tabs
 
 const question = "Change this village?"
 const gold_for_two = "Built with 2 letters, which earns the gold seal."
+const seal_depends = "Your best finish builds on that plot, and your seal depends on it."
 
 fn decorate(tab: BrowserTab, choice: Str, address: Str) {
   put(tab, choice, address)
@@ -151,11 +152,10 @@ test "scenery that would turn a letter away is refused with its reason" {
   expect tiles(tab, "C5 E4 C3") == "stable ale table"
   sent = copied(tab)
 
-  tab.click("Play it again")
-  tab.click("Clear it")
+  play_again(tab)
   tab.click("Edit")
   put(tab, "pine", "C5")
-  expect refusal(tab) == "Your best finish builds on that plot, and your seal depends on it."
+  expect refusal(tab) == seal_depends
   expect tiles(tab, "C5") == "-" and copied(tab) == sent
 }
 
@@ -171,4 +171,53 @@ test "a tab that missed a pine only catches up, and says so" {
   expect tab.stored(:local, save_key) == other.stored(:local, save_key)
   tab.click("Play")
   expect tab.is_visible(gold_for_two)
+}
+
+fn finish_by(tab: BrowserTab, lanes: [Str]) {
+  for spot in lanes { send(tab, "lane", spot) }
+  send(tab, "house", "C3")
+}
+
+// "Two ways", finished by a lane at C4 and then cleared, and its link.
+fn open_two_ways() -> (BrowserTab, Text) {
+  tab = open_with_save(json.encode(made("Two ways", two_ways())))
+  finish_by(tab, ["C4"])
+  sent = copied(tab)
+  play_again(tab)
+  (tab, sent)
+}
+
+test "a plot of the best finish can be decorated while a finish as short stands without it" {
+  set_time_limit(120s)
+  (tab, first_link) = open_two_ways()
+  finish_by(tab, ["B3"])
+  expect copied(tab) == first_link
+  tab.click("Edit")
+  decorate(tab, "pine", "C4")
+  tab.click("Play")
+  expect tiles(tab, "C4 B3 C3") == "pine lane house"
+  expect tally(tab) == "2 letters sent · gold seal for 2" and tab.is_visible(gold_for_two)
+
+  friend = open_tab(copied(tab), browser: "friend")
+  friend.click("Mute")
+  expect tiles(friend, "C4 B3 C3") == "pine - -"
+  expect tally(friend) == "0 letters sent · gold seal for 2"
+  finish_by(friend, ["B3"])
+  expect friend.is_visible(gold_for_two)
+
+  play_again(tab)
+  tab.click("Edit")
+  put(tab, "pine", "B3")
+  expect refusal(tab) == seal_depends
+}
+
+test "a longer finish doesn't free a plot of the best one" {
+  set_time_limit(120s)
+  (tab, first_link) = open_two_ways()
+  finish_by(tab, ["B3", "B2"])
+  tab.click("Edit")
+  put(tab, "pine", "C4")
+  expect refusal(tab) == seal_depends and copied(tab) == first_link
+  expect kept_postcards(tab) == ["Two ways: Yours · gold seal for 2"]
+  expect tab.count(css(".kept [aria-label='gold seal']")) == 1
 }

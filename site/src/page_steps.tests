@@ -37,6 +37,11 @@ pub fn open_village(tab: BrowserTab, heading: Str) {
   tab.click(css(".postcard", showing: heading))
 }
 
+pub fn play_again(tab: BrowserTab) {
+  tab.click("Play it again")
+  tab.click("Clear it")
+}
+
 pub fn make_village(tab: BrowserTab) {
   tab.click("Villages")
   tab.click("Make a village")

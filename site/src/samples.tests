@@ -38,3 +38,8 @@ pub const link_b = "v1.S.000000000000000000000000000002200000000000000000000000.
 pub const old_save = `{"level_id":"first_post","journals":{"first_post":{"letters":[`
   + `{"word":"bridge","plot":23,"waits":2},{"word":"house","plot":16,"waits":3}],"waits":0}},`
   + `"fewest_letters":{"first_post":2},"accidents":["ridge"]}`
+
+// Its house can be reached by a lane at C4, or by one at B3.
+pub fn two_ways() -> Design {
+  after_edits(design.blank(), [:toggle_stamp(:lane), :toggle_stamp(:house), :add_wish(wish(:house, "C3"))])
+}

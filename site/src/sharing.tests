@@ -4,7 +4,7 @@ import ./design
 import ./link { forged }
 import ./page_steps {
   built, click_times, copied, has_no_link, kept_postcards, make_last_orders, open_finished_in_two,
-  open_tray, open_village, open_with_save, play_in_three, plot, post, promised, save_key, send,
+  open_tray, open_village, open_with_save, play_again, play_in_three, plot, post, promised, save_key, send,
   tally, wait_and_post,
 }
 import ./progress { Progress }
@@ -12,11 +12,6 @@ import ./samples { link_b, old_save }
 import ./saved_steps { largest }
 
 with test_tabs
-
-fn play_again(tab: BrowserTab) {
-  tab.click("Play it again")
-  tab.click("Clear it")
-}
 
 // "Last orders" with a gold seal for 3.
 fn link_a() -> Text { forged(6, "IV0IV7IK6") }
