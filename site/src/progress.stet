@@ -5,7 +5,7 @@ import ./delivery { Delivery }
 import ./design { Design, Edit, Fault }
 import ./game { Game, is_delivered }
 import ./grid { Plot }
-import ./journal { Change, Journal, Letter, Pause, is_added, is_changed, posts_to, solves }
+import ./journal { Change, Journal, Letter, Pause, is_added, is_changed, posts_to, solves, without_laps }
 import ./level { Level }
 import ./levels
 import ./link
@@ -457,7 +457,7 @@ pub fn Progress.revise_as_seen(edit self, seen: Progress, change: Edit, may_clea
     succeeds and @own_village()?.design == next
   }
 
-  // Decorating never asks, and is refused just if a letter that's been kept goes to that plot.
+  // Decorating never asks, and is refused just if the village's letters or its seal need that plot.
   claim if old self == seen
       and old @own_village() is some(before)
       and design.decorated_plot(before.design, change) is some(plot)
@@ -500,8 +500,15 @@ pub fn Progress.revise_as_seen(edit self, seen: Progress, change: Edit, may_clea
 }
 
 spec fn is_needed(progress: Progress, village: Village, plot: Plot) -> Bool {
-  posts_to(village.solution, plot)
-    or (progress.journals.get(progress.level_id) is some(played) and posts_to(played.letters, plot))
+  letters = progress.journal(village.level(progress.level_id)).letters
+  posts_to(letters, plot) or (posts_to(village.solution, plot) and not is_as_good(village, letters))
+}
+
+// The letters finish the village in as few as its best.
+spec fn is_as_good(village: Village, letters: [Letter]) -> Bool {
+  village.is_solved()
+    and letters.size == village.solution.size
+    and solves(village.level(""), without_laps(letters))
 }
 
 // The maker's village has the new scenery. Its solution, and every journal and result, are the

@@ -1,11 +1,12 @@
 // Tests of what decorating does to a save.
 import random
-import ./design { Edit, Patch }
+import ./design { Design, Edit, Patch }
 import ./grid { address, plot_at, plot_count }
+import ./journal { Letter }
 import ./levels
 import ./link
 import ./progress { Progress, Revision }
-import ./samples { after_edits, last_orders }
+import ./samples { after_edits, last_orders, two_ways }
 import ./saved_steps { finish_in_two, made, revise, send, start_over }
 import ./solutions
 import ./village { Village }
@@ -110,5 +111,50 @@ test "painting unasked never costs a copy of one of the ten its letters, seal or
     expect pretty.game(pretty.level()) == expected
     if not undo(edit plain) { break }
     expect undo(edit pretty)
+  }
+}
+
+// Whether a new player can post just these letters in the design, and whether that finishes it.
+fn trial(start: Design, letters: [Letter]) -> (Bool, Bool) {
+  level = (Village { title: "Trial", design: start }).level("")
+  var game = level.start()
+  for letter in letters {
+    game.wait(letter.waits)
+    if not game.post(letter.word, letter.plot) { return (false, false) }
+  }
+
+  (true, level.is_finished(game.land))
+}
+
+test "scenery is refused just if it would cost a letter, or every finish that earns the seal" (
+  seed: u32,
+) {
+  var rng = random.new(seed)
+  var progress = made("Two ways", two_ways())
+  ways: List<List<Text>> = [["C4"], ["B3"], ["C4", "B3"], ["B3", "B2"], ["A4", "C4"], ["C4", "D4"]]
+  for _ in 0..=rng.below(4) {
+    start_over(edit progress)
+    for spot in ways[rng.below(ways.size)] { send(edit progress, rng.below(12), :lane, spot) }
+    if rng.below(5) > 0 { send(edit progress, 0, :house, "C3") }
+  }
+
+  (was, letters) = (own(progress), progress.journal(progress.level()).letters)
+  for spot in ["A4", "B2", "B3", "C4", "D4", "I1"] {
+    planted = after_edits(was.design, [:paint(plot_at(spot), :pine)])
+    (are_posted, do_finish) = trial(planted, letters)
+    has_best = trial(planted, was.solution).0
+    var after = copy progress
+    if not are_posted or not (has_best or (do_finish and letters.size <= was.solution.size)) {
+      expect paint(edit after, :pine, spot) fails :in_best_finish | :built_on
+      expect after == progress
+      continue
+    }
+
+    expect paint(edit after, :pine, spot) == :decorated and own(after).design == planted
+    expect after.journal(after.level()).letters == letters
+    expect after.seal(after.level()) == progress.seal(progress.level())
+    gold_seal = link.code_for(own(after)).map(code => link.read(code).solution.size)
+    expect gold_seal == was.level("").par
+    if has_best { expect own(after).solution == was.solution }
   }
 }
