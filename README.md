@@ -120,6 +120,8 @@ These were decided here:
   best finish's, even after Start over. Scenery there would turn that letter away, and so cost what
   it built, or the link. Undo frees the first kind of plot. A shorter finish that does without it,
   or an edit that clears the village, frees the second.
+- The second kind is free too while the village stands finished in as few letters as its best, none
+  of which went there. Decorating it makes those letters the best finish, which the link then holds.
 - An edit that changes nothing clears nothing. A blueprint that came with a copy can't be put back
   once it's removed, unless its word is in the album.
 - A maker's first finish earns gold, even in over 30 letters, and a finish in fewer lowers the
@@ -214,8 +216,9 @@ its title:
 - **Decorating** (design.stet, journal.stet, progress.stet). It's any painting that keeps the
   ground, and neither lays nor covers a lane, an arcade or a bridge. Besides the refusals that any
   edit can get, it's refused on a plot that one of the village's letters was posted to, or one of
-  its best finish's. Otherwise it needs no yes, and changes only the design. The letters build what
-  they did and leave the same weather, and the best finish still finishes the village.
+  its best finish's unless the village's letters finish it in as few. Otherwise it needs no yes, and
+  changes only the design, and the best finish if that went to the plot. The letters build what
+  they did and leave the same weather, and the village keeps its link and its gold seal's number.
 - **Opening a link** (link.stet, journal.stet, progress.stet). Every village that opens, whoever
   wrote the link, is within the limits, has a gold seal for 1 to 30 letters, and can be finished in
   that many. The page checks each link by playing its letters, and what's proved is that the check

@@ -487,9 +487,10 @@ pub fn Progress.revise_as_seen(edit self, seen: Progress, change: Edit, may_clea
   id = copy @level_id
   if design.decorated_plot(village.design, change) is some(plot) {
     // Letters are replayed on the new map, where scenery would turn one away from its plot.
-    if posts_to(village.solution, plot) { fail Fault.in_best_finish }
-    if @journals.get(id) is some(played) and posts_to(played.letters, plot) { fail Fault.built_on }
-    @kept[id] = Village { ..village, design: next }
+    letters = @journal(village.level(id)).letters
+    solution = village.finish_without(plot, letters) else fail Fault.in_best_finish
+    if posts_to(letters, plot) { fail Fault.built_on }
+    @kept[id] = Village { ..village, design: next, solution }
     return :decorated
   }
 
@@ -511,15 +512,22 @@ spec fn is_as_good(village: Village, letters: [Letter]) -> Bool {
     and solves(village.level(""), without_laps(letters))
 }
 
-// The maker's village has the new scenery. Its solution, and every journal and result, are the
-// same.
+// The maker's village has the new scenery, and every journal and result is the same. So is its
+// solution, unless that went to the plot and has given way to the letters on the map.
 spec fn is_decorated(before: Progress, change: Edit, after: Progress) -> Bool {
   before.own_village() is some(village)
     and design.decorated_plot(village.design, change) is some(plot)
     and not is_needed(before, village, plot)
     and design.edited(village.design, change, before.album()) returns next
     and next != village.design
-    and after.kept.get(after.level_id) == Village { ..village, design: next }
+    and after.kept.get(after.level_id) is some(now)
+    and now == Village { ..village, design: next, solution: now.solution }
+    and now.solution
+      == if posts_to(village.solution, plot) {
+        without_laps(before.journal(village.level(before.level_id)).letters)
+      } else {
+        village.solution
+      }
     and identical(after, Progress { ..before, kept: after.kept })
 }
 
@@ -544,7 +552,7 @@ pub proof fn nothing_is_lost_unasked(before: Progress, seen: Progress, change: E
     village.decorating_keeps_the_puzzle(was, change, before.album(), plot, now, "")
     journal.scenery_changes_no_replay(before.journal(first), first, plot, second)
     journal.scenery_changes_no_replay(
-      Journal { letters: was.solution },
+      Journal { letters: now.solution },
       was.level(""),
       plot,
       now.level(""),
@@ -567,8 +575,8 @@ spec fn keeps_letters(before: Progress, first: Level, after: Progress, second: L
 
 // The replays are only there to say that playing the solution comes to an end.
 spec fn keeps_link(was: Village, now: Village) -> Bool {
-  finish = Journal { letters: was.solution }
-  now.solution == was.solution
+  finish = Journal { letters: now.solution }
+  now.solution.size == was.solution.size
     and if finish.replay(was.level("")) returns _ and finish.replay(now.level("")) returns _ {
       link.is_fit_to_send(now) == link.is_fit_to_send(was)
     }
