@@ -23,6 +23,9 @@ pub fn forged(part: Int, text: Str) -> Text {
   sealed(parts.join("."))
 }
 
+// Link B with another title, which needn't be allowed.
+pub fn titled(title: Str) -> Text { write(Village { ..read(link_b), title }) }
+
 test "a link that was sent goes on opening as the same village" {
   var progress = made("Last orders", last_orders())
   expect code_for(own(progress)) is none
