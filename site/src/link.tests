@@ -1,4 +1,5 @@
 import random
+import unicode
 import ./design { Edit }
 import ./grid { address, plot_at }
 import ./level { Level }
@@ -164,4 +165,44 @@ test "however a link is rewritten, a village that opens can be played to its gol
 
   game = progress.game(progress.level())
   expect village.level("").is_finished(game.land) and game.letters_sent == village.level("").par
+}
+
+// The README's list, by Unicode's own tables.
+fn blank_characters() -> Set<Char> {
+  var ranges: List<Int> = [0x2800, 0x2800, 0xFFF9, 0xFFFC, 0x13430, 0x1343F]
+  for name in ["White_Space", "Cc", "Default_Ignorable_Code_Point"] {
+    ranges.extend(unicode.property_ranges(name) else panic("Unicode has that property"))
+  }
+
+  var all = Set<Char>()
+  for range in ranges.chunks(2) {
+    for code in range[0]..=range[1] { all.add(Char.of(u32(code)) else panic("it's a character")) }
+  }
+
+  all
+}
+
+test "any one character is a title, unless it's a space, a control or of zero width" {
+  set_time_limit(120s)
+  blank = blank_characters()
+  var village = read(link_b)
+  for code in 0..=0x10FFFF {
+    character = Char.of(u32(code)) else continue
+    village.title = "{character}"
+    expect (code, village.has_title()) == (code, not blank.has(character))
+  }
+}
+
+test "no link has a title of only blank characters, and beside a visible one they're kept" (
+  seed: u32,
+) {
+  // Most of the blank characters are unassigned ones, at the end.
+  var rng = random.new(seed), blank = List<Text>()
+  for character in blank_characters() { blank.push("{character}") }
+  blank.sort()
+  var parts = List.filled_by(rng.below(6) + 1, _ => copy blank[rng.below(500)])
+  expect refusal(titled(parts.join(""))) == :over_limits
+  expect code_for(Village { ..read(link_b), title: parts.join(""), is_received: false }) is none
+  parts.insert(rng.below(parts.size + 1), "雨")
+  expect read(titled(parts.join(""))).title == parts.join("")
 }
