@@ -111,9 +111,18 @@ These come from the tickets:
 These were decided here:
 
 - A character is what a reader sees as one, so a flag or a family emoji counts once. So that it fits
-  a link, a title also has at most 400 code points, which 40 of the longest emoji just reach. One
-  that's all spaces counts as no title. While a village has no title it gives no link, but it keeps
-  its finish, so the link comes back with the title.
+  a link, a title also has at most 400 code points, which 40 of the longest emoji just reach.
+- A title with nothing but spaces, control characters and zero-width characters counts as no title.
+  Beside a visible character, they're kept as they are.
+  - Spaces are Unicode's White_Space characters, and the blank Braille pattern, U+2800.
+  - Control characters are U+0000 to U+001F, and U+007F to U+009F.
+  - Zero-width characters are Unicode's Default_Ignorable_Code_Point ones, such as U+200B to U+200F,
+    U+2060, U+FEFF, the soft hyphen, the Hangul fillers, variation selectors and tags. So are U+FFF9
+    to U+FFFC, and U+13430 to U+1343F.
+- While a village has no title it gives no link, but it keeps its finish, so the link comes back with
+  the title. A link with no title is refused. A village that an earlier release saved with a blank
+  one is listed as "Untitled", and loses nothing. If it was received it can still be played, and if
+  it's the player's own it opens in the workshop.
 - Painting replaces what's on a plot. Grass and River leave it bare, and Post office moves the one
   that there is. A bridge or a boat needs the river to be there first.
 - Decorating is refused on a plot that one of the village's letters was posted to, or one of its
@@ -224,7 +233,7 @@ its title:
   that many. The page checks each link by playing its letters, and what's proved is that the check
   is right and can't be gone round. Different links open as different villages, and one that's been
   received before is resumed and not added again.
-- **Giving a link** (link.stet, village.stet). A village has one if it can be played, its title is
+- **Giving a link** (link.stet, village.stet). A village has one if it can be played, it has a title
   within the limits, and its recorded best finish completes this very design in at most 30 letters.
   No other village has. Playing replaces a best finish only by a shorter one, and never in a received
   village. That a link opens as exactly its village is checked on every call, by reading it back.
@@ -267,6 +276,7 @@ storage. Nor do they show that the search for a route ends, or never panics.
   That a link fits 2,000 characters, that one that's cut short or has a character changed is
   refused, and that a refusal leaves the save's text as it was. link.tests records one link, and the
   numbers that links give to words.
+- Which characters are blank in a title. Every character is tried, against Unicode's tables.
 - That a village can be made by keyboard alone, and by touch at 390x700 and 667x375.
 - That the album's recipes work, and that a key that's held down costs at most one letter.
 - What happens on a reload, with two tabs that miss each other's moves, with full storage and with a

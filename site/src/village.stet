@@ -33,10 +33,20 @@ pub fn title_fault(title: Str) -> TitleFault? {
   none
 }
 
-pub fn Village.has_title(self) -> Bool { not unicode.trim(@title).is_empty() }
+pub fn Village.has_title(self) -> Bool { not unicode.trim_where(@title, is_blank).is_empty() }
 
+// Spaces, control characters and characters of zero width.
+fn is_blank(character: Char) -> Bool {
+  character.is_space()
+    or unicode.is_default_ignorable(character)
+    or character is '\u{0}'..='\u{1F}' | '\u{7F}'..='\u{9F}'
+    // Unicode doesn't list the blank Braille pattern or these marks of format, but they show nothing.
+    or character is '\u{2800}' | '\u{FFF9}'..='\u{FFFC}' | '\u{13430}'..='\u{1343F}'
+}
+
+// An earlier release let a village be received with a blank title, which its player can't change.
 pub fn Village.is_playable(self) -> Bool {
-  @has_title() and not @design.stock.is_empty() and not @design.wishes.is_empty()
+  (@has_title() or @is_received) and not @design.stock.is_empty() and not @design.wishes.is_empty()
 }
 
 // Whoever opens a link may never have seen the game.

@@ -6,12 +6,13 @@ import ../level { Wish }
 import ../levels
 import ../play
 import ../progress { seal_for }
+import ../wording
 import ./copy_link { CopyLink }
 import ./seal { WaxSeal }
 
 pub view Commission() {
   <section class="commission" key={play.level.id}>
-    <h2 dir="auto">{levels.heading(play.level)}</h2>
+    <h2 dir="auto">{@heading}</h2>
     if @is_own {
       <div class="own">
         <button on.click={play.open(copy play.level.id, is_editing: true)}>
@@ -41,6 +42,7 @@ pub view Commission() {
   </section>
 }
 
+live heading = play.shown.kept.get(play.level.id).map(wording.name) else levels.heading(play.level)
 live is_own = play.shown.own_village() is not none
 live sent = play.game.letters_sent.with_noun("letter", "letters")
 
