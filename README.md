@@ -243,8 +243,8 @@ its title:
 - **Links that are waiting for a move** (progress.stet, sharing.stet). However many there are, each
   is taken in unless 30 villages are kept, and one that's newly taken in has its village kept. They
   change no village that was there, no letter, no best result and not the album. One that the save
-  has noted as taken in adds nothing again. Opening a link never calls the code that writes the
-  save. Storing the links, and telling a tab that there's no room, are only tested.
+  has noted as taken in stays noted, and adds nothing again. Opening a link never calls the code that
+  writes the save. Storing the links, and telling a tab that there's no room, are only tested.
 
 Post it, Undo, Start over, Delete and changes to a design also have this proved: they do nothing if
 the save has changed since the player saw it, as when another tab has made a move.

@@ -5,7 +5,9 @@ import ./delivery { Delivery }
 import ./design { Design, Edit, Fault }
 import ./game { Game, is_delivered }
 import ./grid { Plot }
-import ./journal { Change, Journal, Letter, Pause, is_added, is_changed, posts_to, solves, without_laps }
+import ./journal {
+  Change, Journal, Letter, Pause, is_added, is_changed, posts_to, solves, without_laps,
+}
 import ./level { Level }
 import ./levels
 import ./link
@@ -320,6 +322,7 @@ pub fn Progress.take_in(edit self, arrivals: [Arrival]) {
 
   // Nothing else is added, so a village that's been taken in and deleted doesn't come back.
   claim gains_only_new(old self, arrivals, self)
+  claim every other in arrivals { not old @taken_in.has(other.id) or @taken_in.has(other.id) }
 
   @taken_in.retain(id => arrivals.any(arrival => arrival.id == id))
   for arrival in arrivals {

@@ -41,5 +41,7 @@ pub const old_save = `{"level_id":"first_post","journals":{"first_post":{"letter
 
 // Its house can be reached by a lane at C4, or by one at B3.
 pub fn two_ways() -> Design {
-  after_edits(design.blank(), [:toggle_stamp(:lane), :toggle_stamp(:house), :add_wish(wish(:house, "C3"))])
+  after_edits(design.blank(), [
+    :toggle_stamp(:lane), :toggle_stamp(:house), :add_wish(wish(:house, "C3")),
+  ])
 }

@@ -4,8 +4,8 @@ import ./design
 import ./link { forged }
 import ./page_steps {
   built, click_times, copied, has_no_link, kept_postcards, make_last_orders, open_finished_in_two,
-  open_tray, open_village, open_with_save, play_again, play_in_three, plot, post, promised, save_key, send,
-  tally, wait_and_post,
+  open_tray, open_village, open_with_save, play_again, play_in_three, plot, post, promised,
+  save_key, send, tally, wait_and_post,
 }
 import ./progress { Progress }
 import ./samples { link_b, old_save }

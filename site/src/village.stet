@@ -40,7 +40,8 @@ fn is_blank(character: Char) -> Bool {
   character.is_space()
     or unicode.is_default_ignorable(character)
     or character is '\u{0}'..='\u{1F}' | '\u{7F}'..='\u{9F}'
-    // Unicode doesn't list the blank Braille pattern or these marks of format, but they show nothing.
+    // Unicode doesn't list the blank Braille pattern or these marks of format, but they show
+    // nothing.
     or character is '\u{2800}' | '\u{FFF9}'..='\u{FFFC}' | '\u{13430}'..='\u{1343F}'
 }
 
@@ -92,8 +93,8 @@ pub fn Village.record(edit self, letters: [Letter]) {
   if bettered.is_solved() { self = bettered }
 }
 
-// A best finish that sends nothing to the plot. It's the recorded one if that will do, and otherwise
-// `letters`, if they finish the village in as few.
+// A best finish that sends nothing to the plot. It's the recorded one if that will do, and
+// otherwise `letters`, if they finish the village in as few.
 pub fn Village.finish_without(self, plot: Plot, letters: [Letter]) -> List<Letter>? {
   if not posts_to(@solution, plot) { return @solution }
   if posts_to(letters, plot) or letters.size != @solution.size { return none }
