@@ -221,3 +221,25 @@ test "a longer finish doesn't free a plot of the best one" {
   expect kept_postcards(tab) == ["Two ways: Yours · gold seal for 2"]
   expect tab.count(css(".kept [aria-label='gold seal']")) == 1
 }
+
+test "a finish that takes the best one's place loses its laps of waiting in the link alone" {
+  set_time_limit(120s)
+  tab = open_with_save(json.encode(made("Two ways", two_ways())))
+  finish_by(tab, ["C4"])
+  tab.click("Edit")
+  put(tab, "pine", "C4")
+  expect refusal(tab) == seal_depends
+  tab.click("Play")
+  play_again(tab)
+  click_times(tab, "Wait", 10)
+  finish_by(tab, ["B3"])
+  tab.click("Edit")
+  decorate(tab, "pine", "C4")
+
+  // "0J1" is LANE to B3, after one wait.
+  expect copied(tab).ends_with("0J1EK0.001M001v001n000W001v001Z001x001r.e365fb82")
+  tab.click("Play")
+  click_times(tab, "Undo", 2)
+  click_times(tab, "Take back a wait", 10)
+  expect tab.is_disabled("Take back a wait")
+}

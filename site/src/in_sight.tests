@@ -245,3 +245,23 @@ test "a laptop shows what the game is, and every stamp, however many stamps ther
     expect stamps[1..].all(stamp => is_inside(stamp, desk))
   }
 }
+
+test "each layout has its own height of envelope, and on a laptop a crowded village's is smaller" {
+  set_time_limit(120s)
+  is_crowded = each(false, true)
+  tab = open_phone(1280, 900).tab
+  if is_crowded { open_village(tab, "Open country") }
+  for (width, height, expected) in [
+    (1280, 900, 216),
+    (1280, 720, if is_crowded { 168 } else { 216 }),
+    (1366, 625, 168),
+    (800, 900, 176),
+    (683, 657, 136),
+    (390, 700, 136),
+    (844, 390, 136),
+  ] {
+    tab.resize(width, height)
+    expect (width, height, tab.bounding_box(css(".envelope")).height)
+      == (width, height, F64(expected))
+  }
+}

@@ -4,11 +4,11 @@ import test_tabs { BrowserTab, css, open_tab }
 import ./app
 import ./design
 import ./page_steps {
-  built, click_times, kept_postcards, open_tray, open_village, open_with_save, plot, promised, put,
-  save_key, wait_and_post,
+  built, click_times, has_no_link, kept_postcards, open_tray, open_village, open_with_save, plot,
+  promised, put, save_key, wait_and_post,
 }
 import ./progress { Progress }
-import ./samples { last_orders }
+import ./samples { last_orders, two_ways }
 import ./saved_steps { finish_in_three, made }
 
 with test_tabs
@@ -182,4 +182,20 @@ test "with 30 villages kept, another is refused with the reason, until one is de
   expect names.size == 30
     and names[6] == "No. 8: Your draft"
     and names[29] == "Untitled: Your draft"
+}
+
+test "a tab that missed a village's deletion copies no link for it, and catches up" {
+  set_time_limit(120s)
+  var progress = made("Two ways", two_ways())
+  saved_steps.send(edit progress, 0, :lane, "C4")
+  saved_steps.send(edit progress, 0, :house, "C3")
+  save = json.encode(progress)
+  (tab, other) = (open_with_save(save), open_with_save(save, browser: "other"))
+  other.click("Villages")
+  other.click("Delete Two ways")
+  other.click("Delete it")
+  miss_moves(tab, other)
+  expect tab.texts(css(".commission h2")) == ["Two ways"] and tab.is_visible("All as planned!")
+  expect has_no_link(tab, "Another tab has moved the game on")
+  expect tab.texts(css(".commission h2")) == ["1. First post"]
 }

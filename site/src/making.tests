@@ -1,8 +1,8 @@
 import json
 import test_tabs { css, open_tab, role }
 import ./page_steps {
-  built, make_last_orders, make_village, open_tray, open_village, open_with_save, plot, post, put,
-  refusal, save_key, wait_and_post,
+  built, make_last_orders, make_two_ways, make_village, open_tray, open_village, open_with_save,
+  plot, post, put, refusal, save_key, wait_and_post,
 }
 import ./samples { last_orders, shower }
 
@@ -164,4 +164,21 @@ test "a shower's start, colour and length can be set, and it can be removed" {
 test "random clicking in the workshop breaks nothing" {
   set_time_limit(120s)
   make_last_orders().run_random_steps(120)
+}
+
+test "in the workshop the arrows only move, and a plot's label names its blueprint" {
+  set_time_limit(120s)
+  tab = make_two_ways()
+  open_tray(tab, "Map")
+  put(tab, "pine", "A1")
+  for key in ["left", "up"] {
+    tab.press(key)
+    expect tab.is_focused("A1, pine")
+  }
+
+  tab.press("right")
+  expect tab.is_focused("B1, grass")
+  expect tab.name_of(plot("C3")) == "C3, grass, blueprint for house"
+  tab.click("Play")
+  expect tab.name_of(plot("C3")) == "C3, grass"
 }

@@ -84,6 +84,19 @@ pub fn make_last_orders() -> BrowserTab {
   tab
 }
 
+// "Two ways", made from grass, and still in the workshop.
+pub fn make_two_ways() -> BrowserTab {
+  tab = open_with_save(`{}`)
+  make_village(tab)
+  tab.type("Title", "Two ways")
+  open_tray(tab, "Stock")
+  tab.click("lane")
+  tab.click("house")
+  open_tray(tab, "Blueprints")
+  put(tab, "house", "C3")
+  tab
+}
+
 // "Last orders" as it is when it gives link B.
 pub fn open_finished_in_two() -> BrowserTab {
   var progress = made("Last orders", last_orders())

@@ -261,3 +261,37 @@ test "two tabs that open the same link add one village" {
   (first, second) = (open_tab("/#{link_b}"), open_tab("/#{link_b}"))
   expect kept_postcards(first).size == 1 and kept_postcards(second).size == 1
 }
+
+test "a damaged link leaves the Album open, and a whole one closes it" {
+  tab = open_tab("/")
+  tab.click("Album")
+  tab.visit("/#{link_b[..link_b.size - 3]}")
+  expect tab.has_text(css(".toast"), "it's damaged") and tab.texts(css(".folder h2")) == ["Album"]
+  tab.visit("/#{link_b}")
+  expect tab.count(css(".folder")) == 0 and tab.texts(css(".commission h2")) == ["Last orders"]
+}
+
+test "a link that's opened during a walk ends it, and its letter is still built" {
+  set_time_limit(120s)
+  tab = open_tab("/")
+  tab.click("Mute")
+  tab.click("Post it")
+  wait(500ms)
+  expect tab.is_visible("Skip")
+  tab.visit("/#{link_b}")
+  expect not tab.is_visible("Skip") and tally(tab) == "0 letters sent · gold seal for 2"
+  expect tab.is_visible("To the builder at …") and tab.count(css(".plots [aria-pressed=true]")) == 0
+  expect tab.has_text(css(".toast"), "New in your album: RIDGE.")
+  open_village(tab, "1. First post")
+  expect built(tab, "F3") == "ridge" and tally(tab) == "1 letter sent · gold seal for 2"
+}
+
+test "a waiting link that's damaged is passed over without a notice" {
+  tab = open_blank_tab()
+  tab.store(:local, "{save_key}.link.1.cut", link_b[..link_b.size - 3])
+  tab.store(:local, "{save_key}.link.2.whole", link_b)
+  tab.visit("/")
+  expect tab.texts(css(".commission h2")) == ["Last orders"] and tab.count(css(".toast")) == 0
+  tab.click("Wait")
+  expect kept_postcards(tab) == ["Last orders: Received · gold seal for 2"]
+}

@@ -4,8 +4,8 @@ import test_tabs { css, open_tab }
 import ./app
 import ./link { titled }
 import ./page_steps {
-  built, copied, has_no_link, kept_postcards, open_finished_in_two, open_with_save, save_key, tally,
-  wait_and_post,
+  built, copied, has_no_link, kept_postcards, make_two_ways, open_village, refusal,
+  open_finished_in_two, open_with_save, save_key, tally, wait_and_post,
 }
 import ./progress { Progress }
 import ./samples { last_orders, link_b, old_save }
@@ -71,4 +71,23 @@ test "a maker's village that was saved with such a title waits in the workshop f
   expect tab.value("Title") == "Last orders" and copied(tab) == "/#{link_b}"
   tab.click("Play")
   expect tally(tab) == "2 letters sent · gold seal for 2" and built(tab, "C3") == "table"
+}
+
+test "a draft whose title was blanked opens in the workshop, and stays there as one is typed" {
+  set_time_limit(120s)
+  tab = make_two_ways()
+  tab.click("Play")
+  tab.click("Edit")
+  tab.type("Title", "")
+  expect has_no_link(tab, "must be finished first")
+  tab.click("Play")
+  expect refusal(tab) == "It needs a title before it can be played."
+  open_village(tab, "1. First post")
+  open_village(tab, "Untitled")
+  expect tab.is_visible("Workshop")
+  tab.type("Title", "T")
+  tab.reload()
+  expect tab.is_visible("Workshop")
+  tab.click("Play")
+  expect tab.texts(css(".commission h2")) == ["T"]
 }
