@@ -1,6 +1,6 @@
 import test_tabs { css, open_blank_tab, open_tab, wait }
 import ./app
-import ./page_steps { post, save_key }
+import ./testing/page_steps { post, save_key }
 import ./words { Word }
 
 with test_tabs

@@ -1,5 +1,5 @@
 import test_tabs { css, open_tab, wait }
-import ./page_steps { built, click_times, plot, post, promised, send }
+import ./testing/page_steps { built, click_times, plot, post, promised, send }
 
 with test_tabs
 

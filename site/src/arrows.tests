@@ -2,7 +2,7 @@
 import json
 import test_tabs { BoundingBox, BrowserTab, css, open_blank_tab }
 import ./app
-import ./page_steps { save_key }
+import ./testing/page_steps { save_key }
 import ./wording { capitals }
 import ./words { Wind, Word }
 

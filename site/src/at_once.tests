@@ -5,9 +5,9 @@ import test_tabs { BrowserTab, css, open_blank_tab }
 import ./app
 import ./design
 import ./link
-import ./page_steps { open_village, open_with_save, save_key, tally, wait_and_post }
 import ./progress { Progress }
-import ./samples { link_b, old_save }
+import ./testing/page_steps { open_village, open_with_save, save_key, tally, wait_and_post }
+import ./testing/samples { link_b, old_save }
 import ./village { Village }
 
 with test_tabs

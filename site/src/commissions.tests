@@ -1,8 +1,8 @@
 import test_tabs { BrowserTab, becomes_true, css, open_tab, wait }
 import ./app
 import ./levels
-import ./page_steps { built, click_times, open_village, plot, post, promised, send }
-import ./solutions
+import ./testing/page_steps { built, click_times, open_village, plot, post, promised, send }
+import ./testing/solutions
 
 with test_tabs
 

@@ -1,18 +1,10 @@
 // Tests of saves that can be read, but that no play could have made.
 import json
-import test_tabs { BrowserTab, css, open_blank_tab }
+import test_tabs { css }
 import ./app
-import ./page_steps { built, click_times, plot, post, promised, save_key, send }
+import ./testing/page_steps { built, click_times, open_with_save, plot, post, promised, send }
 
 with test_tabs
-
-fn open_with(save: Str) -> BrowserTab {
-  tab = open_blank_tab()
-  tab.store(:local, save_key, save)
-  tab.visit("/")
-  tab.click("Mute")
-  tab
-}
 
 fn with_letters(letters: [Str]) -> Text {
   `{"journals": {"first_post": {"letters": [` + letters.join(",") + "]}}}"
@@ -20,7 +12,7 @@ fn with_letters(letters: [Str]) -> Text {
 
 test "Wait goes on drifting the showers after the most waits that a save can hold" {
   set_time_limit(120s)
-  tab = open_with(`{"journals": {"first_post": {"waits": 4294967295}}}`)
+  tab = open_with_save(`{"journals": {"first_post": {"waits": 4294967295}}}`)
   tab.click(plot("F3"))
 
   // That's 3 more than a whole number of laps, and the rain misses the carrier from 2 to 7.
@@ -33,19 +25,19 @@ test "Wait goes on drifting the showers after the most waits that a save can hol
 }
 
 test "the album counts an accident once, and doesn't count a stocked word" {
-  tab = open_with(`{"accidents": ["ridge", "ridge", "lane"]}`)
+  tab = open_with_save(`{"accidents": ["ridge", "ridge", "lane"]}`)
   tab.click("Album")
   expect tab.has_text(css(".intro"), "found 1 of the 30 tiles")
 }
 
 test "a saved letter builds nothing if its word isn't in the village's stock" {
   word = each("dragon", "stable")
-  tab = open_with(with_letters([json.fill(`{"word": ?, "plot": 30, "waits": 0}`, word)]))
+  tab = open_with_save(with_letters([json.fill(`{"word": ?, "plot": 30, "waits": 0}`, word)]))
   expect built(tab, "D4") is none and tab.is_visible("0 letters sent · gold seal for 2")
 }
 
 test "a saved letter builds nothing once the village is finished" {
-  tab = open_with(with_letters([
+  tab = open_with_save(with_letters([
     `{"word": "bridge", "plot": 23, "waits": 2}`,
     `{"word": "house", "plot": 16, "waits": 3}`,
     `{"word": "bridge", "plot": 16, "waits": 0}`,
@@ -56,7 +48,7 @@ test "a saved letter builds nothing once the village is finished" {
 
 test "a result that nobody could get earns no seal, and doesn't stand in the way of a real one" {
   set_time_limit(120s)
-  tab = open_with(`{"fewest_letters": {"first_post": 1, "roses": -3, "open_country": 0}}`)
+  tab = open_with_save(`{"fewest_letters": {"first_post": 1, "roses": -3, "open_country": 0}}`)
   tab.click("Villages")
   expect tab.count(css(".postcard .wax-seal")) == 0
   tab.click("Close")
@@ -80,13 +72,13 @@ fn with_kept(stock: Str, wishes: Str, is_received: Bool) -> Text {
 test "a kept village that breaks the rules for making one makes the save unreadable" {
   is_broken = each(true, false)
   wish = json.fill(`[{"word": "pine", "plot": ?}]`, if is_broken { 28 } else { 29 })
-  tab = open_with(with_kept(`["pine"]`, wish, false))
+  tab = open_with_save(with_kept(`["pine"]`, wish, false))
   expect tab.count(css(".toast"), showing: "couldn't be read") == Int(is_broken)
   expect tab.texts(css(".commission h2")) == [if is_broken { "1. First post" } else { "Edited" }]
 }
 
 test "a received village with nothing to post gives way to the first, and can be deleted" {
-  tab = open_with(with_kept("[]", "[]", true))
+  tab = open_with_save(with_kept("[]", "[]", true))
   expect tab.texts(css(".commission h2")) == ["1. First post"]
   tab.click("Villages")
   tab.click("Delete Edited")

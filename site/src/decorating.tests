@@ -2,12 +2,13 @@
 import json
 import test_tabs { BrowserTab, css, open_tab }
 import ./app
-import ./page_steps {
-  built, click_times, copied, has_no_link, kept_postcards, open_finished_in_two, open_village,
-  open_with_save, play_again, plot, promised, put, refusal, save_key, send, tally, wait_and_post,
+import ./testing/page_steps {
+  built, click_times, copied, has_no_link, kept_postcards, miss_moves, open_finished_in_two,
+  open_unplayed, open_village, open_with_save, play_again, plot, promised, put, refusal, save_key,
+  send, tally, wait_and_post,
 }
-import ./samples { last_orders, link_b, two_ways }
-import ./saved_steps { made }
+import ./testing/samples { link_b, two_ways }
+import ./testing/saved_steps { made }
 
 with test_tabs
 
@@ -27,10 +28,6 @@ fn open_decorated() -> BrowserTab {
   decorate(tab, "pine", "H1")
   decorate(tab, "house", "A6")
   tab
-}
-
-fn open_unplayed() -> BrowserTab {
-  open_with_save(json.encode(made("Last orders", last_orders())))
 }
 
 fn tiles(tab: BrowserTab, addresses: Str) -> Text {
@@ -165,7 +162,7 @@ test "a tab that missed a pine only catches up, and says so" {
   tab.click("Edit")
   other = open_with_save(tab.stored(:local, save_key) else "", browser: "other")
   decorate(other, "pine", "H1")
-  tab.store(:local, save_key, other.stored(:local, save_key), is_heard: false)
+  miss_moves(tab, other)
   put(tab, "bush", "H2")
   expect tab.has_text(css(".toast"), "nothing was changed") and tiles(tab, "H1 H2") == "pine -"
   expect tab.stored(:local, save_key) == other.stored(:local, save_key)

@@ -1,5 +1,5 @@
 import ./levels
-import ./samples { after_edits, last_orders, shower, wish }
+import ./testing/samples { after_edits, last_orders, shower, wish }
 
 fn refusal(design: Design, change: Edit) -> Fault? {
   _ = edited(design, change, Word.all) catch fault { return fault }

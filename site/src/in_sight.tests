@@ -7,10 +7,10 @@ import ./design { Design, Sketch }
 import ./grid { address }
 import ./levels
 import ./link
-import ./page_steps { open_village, plot, promised, save_key }
-import ./samples { last_orders, link_b }
-import ./saved_steps { largest, longest_title, made }
 import ./sideways { Phone, is_inside, open_phone }
+import ./testing/page_steps { open_village, plot, promised, save_key }
+import ./testing/samples { last_orders, link_b }
+import ./testing/saved_steps { largest, longest_title, made, own }
 import ./village { Village }
 import ./words { Word }
 
@@ -109,7 +109,7 @@ fn expect_in_sight_in(phone: Phone, windows: [(Int, Int)]) {
 
 // Opens a link to a village with 20 stamps and 8 blueprints.
 fn receive_crowded(tab: BrowserTab, title: Str) {
-  crowded = Village { ..(largest(8).own_village() else panic("it was made")), title }
+  crowded = Village { ..own(largest(8)), title }
   tab.visit("/#{link.code_for(crowded) else panic("it was finished")}")
 }
 

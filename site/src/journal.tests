@@ -1,6 +1,6 @@
 import ./grid { plot_at }
 import ./levels
-import ./solutions
+import ./testing/solutions
 
 fn solution(level: Level) -> List<Letter> {
   solutions.moves(level.id)

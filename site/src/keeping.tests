@@ -3,13 +3,13 @@ import json
 import test_tabs { BrowserTab, css, open_tab }
 import ./app
 import ./design
-import ./page_steps {
-  built, click_times, has_no_link, kept_postcards, open_tray, open_village, open_with_save, plot,
-  promised, put, save_key, wait_and_post,
-}
 import ./progress { Progress }
-import ./samples { last_orders, two_ways }
-import ./saved_steps { finish_in_three, made }
+import ./testing/page_steps {
+  built, click_times, has_no_link, kept_postcards, miss_moves, open_tray, open_unplayed,
+  open_village, open_with_save, plot, promised, put, save_key, wait_and_post,
+}
+import ./testing/samples { last_orders, two_ways }
+import ./testing/saved_steps { finish_in_three, made }
 
 with test_tabs
 
@@ -60,10 +60,6 @@ test "an edit that's refused, or changes nothing, doesn't ask" {
   expect tab.is_visible("Built with 3 letters, which earns the gold seal.")
 }
 
-fn miss_moves(tab: BrowserTab, other: BrowserTab) {
-  tab.store(:local, save_key, other.stored(:local, save_key), is_heard: false)
-}
-
 // Two tabs on the unplayed village, which hear nothing of each other's moves.
 fn open_two() -> (BrowserTab, BrowserTab) {
   save = json.encode(made("Last orders", last_orders()))
@@ -103,7 +99,7 @@ test "an edit in a tab that missed a letter doesn't clear it unasked" {
 
 test "a village that another tab plays while the question is open isn't deleted" {
   set_time_limit(120s)
-  tab = open_with_save(json.encode(made("Last orders", last_orders())))
+  tab = open_unplayed()
   other = open_tab("/")
   tab.click("Villages")
   tab.click("Delete Last orders")
@@ -114,7 +110,7 @@ test "a village that another tab plays while the question is open isn't deleted"
 
 test "a village can be deleted while its carrier is on the way" {
   set_time_limit(120s)
-  tab = open_with_save(json.encode(made("Last orders", last_orders())))
+  tab = open_unplayed()
   tab.click(plot("E4"))
   tab.click("Post it")
   tab.click("Villages")

@@ -4,8 +4,8 @@ import ./design
 import ./grid { plot_at }
 import ./levels
 import ./progress { Progress }
-import ./samples { last_orders, shower, wish }
-import ./saved_steps { finish_in_three, finish_in_two, made, revise, send, start_over }
+import ./testing/samples { last_orders, shower, wish }
+import ./testing/saved_steps { finish_in_three, finish_in_two, made, revise, send, start_over }
 import ./village { title_fault }
 
 test "a made village is played under its own id, with no hint" {

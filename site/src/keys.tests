@@ -1,11 +1,7 @@
 import test_tabs { css, open_tab }
-import ./page_steps { built, open_village, plot, promised, send }
+import ./testing/page_steps { built, open_village, plot, press_each, promised, send }
 
 with test_tabs
-
-fn press_each(tab: test_tabs.BrowserTab, keys: Str) {
-  for key in keys.words() { tab.press(key) }
-}
 
 test "a village can be finished from the keyboard" {
   set_time_limit(120s)

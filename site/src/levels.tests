@@ -1,7 +1,7 @@
 import ./delivery { walk }
 import ./grid { columns, plot_count }
 import ./route
-import ./solutions
+import ./testing/solutions
 
 test "every commission can be finished within its par, from its own stock" {
   for level in all.filter(level => not level.is_free_play()) {

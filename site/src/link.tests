@@ -1,15 +1,14 @@
 import random
 import unicode
 import ./design { Edit }
-import ./grid { address, plot_at }
+import ./grid { address }
 import ./level { Level }
 import ./levels
 import ./progress { Progress }
-import ./samples { last_orders, link_b, shower, wish }
-import ./saved_steps { finish_in_two, largest, made, send }
-import ./solutions
+import ./testing/samples { last_orders, link_b, wish }
+import ./testing/saved_steps { finish_in_two, largest, made, own, send }
+import ./testing/solutions
 
-fn own(progress: Progress) -> Village { progress.own_village() else panic("it was made") }
 fn code_of(progress: Progress) -> Text { code_for(own(progress)) else panic("it was finished") }
 
 fn refusal(code: Str) -> Flaw? {

@@ -1,10 +1,9 @@
-import json
 import test_tabs { css, open_tab, role }
-import ./page_steps {
+import ./testing/page_steps {
   built, make_last_orders, make_two_ways, make_village, open_tray, open_village, open_with_save,
-  plot, post, put, refusal, save_key, wait_and_post,
+  plot, post, put, refusal, save_key, saved, wait_and_post,
 }
-import ./samples { last_orders, shower }
+import ./testing/samples { last_orders, shower }
 
 with test_tabs
 
@@ -77,14 +76,11 @@ test "in the workshop, the game's keys and tools change no village" {
   expect tab.is_disabled("Undo") and tab.is_disabled("Start over")
 }
 
-fn saved_design(tab: test_tabs.BrowserTab) -> Design? {
-  json.decode<Progress>(try tab.stored(:local, save_key)).own_village()?.design
-}
-
 test "a village that's been made can be played, by the usual rules and with no hint" {
   set_time_limit(120s)
   tab = make_last_orders()
-  expect saved_design(tab) == last_orders() and tab.texts(css(".plan text")) == ["ALE", "TABLE"]
+  expect saved(tab).own_village()?.design == last_orders()
+    and tab.texts(css(".plan text")) == ["ALE", "TABLE"]
   tab.click("Play")
   expect tab.texts(css(".commission h2")) == ["Last orders"] and tab.count(css(".hint")) == 0
   expect tab.texts(css(".tally")) == ["0 letters sent"]
@@ -155,9 +151,10 @@ test "a shower's start, colour and length can be set, and it can be removed" {
   tab.type("Start of row 5's shower", "I5")
   tab.type("Colour of row 5's shower", "Purple ←")
   tab.type("Length of row 5's shower", "9")
-  expect saved_design(tab)?.showers == [shower("I5", 9, :east), shower("C2", 1, :west)]
+  expect saved(tab).own_village()?.design.showers
+    == [shower("I5", 9, :east), shower("C2", 1, :west)]
   tab.click("Remove row 2's shower")
-  expect saved_design(tab)?.showers == [shower("I5", 9, :east)]
+  expect saved(tab).own_village()?.design.showers == [shower("I5", 9, :east)]
   expect tab.count(css(".shower.from-west")) == 0 and tab.count(css(".shower.from-east")) == 3
 }
 

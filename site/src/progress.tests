@@ -1,7 +1,7 @@
 import json
 import ./grid { plot_at }
 import ./levels
-import ./solutions
+import ./testing/solutions
 
 // Posts from a tab that's up to date.
 fn Progress.post(edit self, level: Level, word: Word, plot: Plot) -> Delivery? {

@@ -1,17 +1,15 @@
 // Tests of what decorating does to a save.
 import random
-import ./design { Design, Edit, Patch }
+import ./design { Design, Patch }
 import ./grid { address, plot_at, plot_count }
 import ./journal { Letter }
 import ./levels
 import ./link
 import ./progress { Progress, Revision }
-import ./samples { after_edits, last_orders, two_ways }
-import ./saved_steps { finish_in_two, made, revise, send, start_over }
-import ./solutions
+import ./testing/samples { after_edits, last_orders, two_ways }
+import ./testing/saved_steps { finish_in_two, made, own, revise, send, start_over }
+import ./testing/solutions
 import ./village { Village }
-
-fn own(progress: Progress) -> Village { progress.own_village() else panic("it was made") }
 
 // Paints a plot for a maker who hasn't been asked anything.
 fn paint(edit progress: Progress, patch: Patch, spot: Str) -> Revision {

@@ -1,7 +1,7 @@
 // Tests of what the map draws, and of the page as a whole.
 import test_tabs { BoundingBox, BrowserTab, css, open_tab, wait }
 import ./grid { address }
-import ./page_steps { built, click_times, open_village, plot, post, promised, send }
+import ./testing/page_steps { built, click_times, open_village, plot, post, promised, send }
 
 with test_tabs
 

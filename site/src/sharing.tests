@@ -1,15 +1,15 @@
 import json
-import test_tabs { BrowserTab, css, open_blank_tab, open_tab, wait }
+import test_tabs { css, open_blank_tab, open_tab, wait }
 import ./design
 import ./link { forged }
-import ./page_steps {
+import ./progress { Progress }
+import ./testing/page_steps {
   built, click_times, copied, has_no_link, kept_postcards, make_last_orders, open_finished_in_two,
   open_tray, open_village, open_with_save, play_again, play_in_three, plot, post, promised,
-  save_key, send, tally, wait_and_post,
+  save_key, saved, send, tally, wait_and_post,
 }
-import ./progress { Progress }
-import ./samples { link_b, old_save }
-import ./saved_steps { largest }
+import ./testing/samples { link_b, old_save }
+import ./testing/saved_steps { largest }
 
 with test_tabs
 
@@ -137,7 +137,7 @@ test "a new title makes a new link, an edit takes the link away, and one that wa
 
 test "a tab that missed an edit gives no link for the edited village" {
   tab = open_finished_in_two()
-  var progress = json.decode<Progress>(tab.stored(:local, save_key) else "")
+  var progress = saved(tab)
   expect saved_steps.revise(edit progress, :paint(0, :lane)) == :changed
   tab.store(:local, save_key, json.encode(progress), is_heard: false)
   expect has_no_link(tab, "must be finished first") and built(tab, "A1") == "lane"
@@ -186,7 +186,7 @@ test "a link's village outlasts a reload, and the next move takes it from the in
     and tab.is_visible("To the builder at …")
   tab.click("Wait")
   expect tab.stored_keys(:local) == [save_key]
-  expect json.decode<Progress>(tab.stored(:local, save_key) else "").level().title == "Last orders"
+  expect saved(tab).level().title == "Last orders"
 }
 
 test "with storage full, a link opens and says that it isn't saved, until a move saves it" {

@@ -4,9 +4,9 @@ import test_tabs { BoundingBox, BrowserTab, becomes_true, css, open_blank_tab }
 import ./app
 import ./grid { address }
 import ./levels
-import ./page_steps { click_times, open_village, plot, post, promised, save_key }
-import ./saved_steps { largest, longest_title }
-import ./solutions
+import ./testing/page_steps { click_times, open_village, plot, post, promised, save_key }
+import ./testing/saved_steps { largest, longest_title }
+import ./testing/solutions
 
 with test_tabs
 

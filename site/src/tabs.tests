@@ -5,15 +5,12 @@ import test_tabs { BrowserTab, css, open_tab }
 import ./app
 import ./grid { plot_at }
 import ./levels
-import ./progress { Progress }
-import ./page_steps { built, click_times, open_village, plot, post, promised, save_key, send }
+import ./progress
+import ./testing/page_steps {
+  built, click_times, miss_moves, open_village, plot, post, promised, save_key, saved, send,
+}
 
 with test_tabs
-
-// Gives `tab` the save that was made in `other`, without telling it.
-fn miss_moves(tab: BrowserTab, other: BrowserTab) {
-  tab.store(:local, save_key, other.stored(:local, save_key), is_heard: false)
-}
 
 fn start_over(tab: BrowserTab) {
   tab.click("Start over")
@@ -134,8 +131,7 @@ fn try_move(tab: BrowserTab, move: Move, is_up_to_date: Bool) -> Bool {
 }
 
 fn expect_saved_village(tab: BrowserTab) {
-  save = tab.stored(:local, save_key) else panic("nothing is saved")
-  land = json.decode<Progress>(save).game(levels.named("open_country")).land
+  land = saved(tab).game(levels.named("open_country")).land
   for spot in Spot.all.map(spot => spot.name.upper_ascii()) {
     expect built(tab, spot) == land.tile(plot_at(spot))?.name
   }

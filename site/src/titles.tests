@@ -3,13 +3,13 @@ import json
 import test_tabs { css, open_tab }
 import ./app
 import ./link { titled }
-import ./page_steps {
+import ./progress { Progress }
+import ./testing/page_steps {
   built, copied, has_no_link, kept_postcards, make_two_ways, open_village, refusal,
   open_finished_in_two, open_with_save, save_key, tally, wait_and_post,
 }
-import ./progress { Progress }
-import ./samples { last_orders, link_b, old_save }
-import ./saved_steps { finish_in_two, made, send }
+import ./testing/samples { last_orders, link_b, old_save }
+import ./testing/saved_steps { finish_in_two, made, send }
 
 with test_tabs
 

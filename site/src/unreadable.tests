@@ -1,10 +1,10 @@
 // Tests of saves that can't be read.
 import json
 import random
-import test_tabs { BrowserTab, css, open_blank_tab, open_tab, wait }
+import test_tabs { BrowserTab, css, open_tab, wait }
 import ./app
-import ./page_steps { built, click_times, plot, post, promised, save_key }
 import ./progress { Progress }
+import ./testing/page_steps { built, click_times, open_with_save, plot, post, promised, save_key }
 
 with test_tabs
 
@@ -16,18 +16,10 @@ const new_game = "Your saved game couldn't be read, so this is a new game. "
 
 const notice = "couldn't be read"
 
-fn open_with(save: Str?) -> BrowserTab {
-  tab = open_blank_tab()
-  tab.store(:local, save_key, save)
-  tab.visit("/")
-  tab.click("Mute")
-  tab
-}
-
 fn notices(tab: BrowserTab) -> Int { tab.count(css(".toast"), showing: notice) }
 
 test "the player is told that the save can't be read, and its text is kept" {
-  tab = open_with(zebra_save)
+  tab = open_with_save(zebra_save)
   expect tab.is_visible(new_game) and tab.stored(:local, save_key) == zebra_save
   wait(1m)
   expect tab.is_visible(new_game) and tab.stored(:local, save_key) == zebra_save
@@ -39,7 +31,7 @@ test "the player is told that the save can't be read, and its text is kept" {
 }
 
 test "a notice that was dismissed is back after a reload, if no move was made" {
-  tab = open_with(`{"journals": 7`)
+  tab = open_with_save(`{"journals": 7`)
   expect notices(tab) == 1 and promised(tab) == ["RIDGE"]
   tab.click(each("OK", "Dismiss"))
   expect notices(tab) == 0
@@ -49,7 +41,7 @@ test "a notice that was dismissed is back after a reload, if no move was made" {
 
 test "there's no notice for a new player, or for an edited save that can be read" {
   is_new = each(true, false)
-  tab = open_with(if is_new { none } else { `{"accidents":["ridge","ridge","lane"]}` })
+  tab = open_with_save(if is_new { none } else { `{"accidents":["ridge","ridge","lane"]}` })
   expect notices(tab) == 0
   tab.click("Wait")
   expect notices(tab) == 0 and tab.stored(:local, unread_key) is none
@@ -87,7 +79,7 @@ fn try_move(tab: BrowserTab, move: Move) -> Bool {
 test "whichever move replaces an unreadable save in an open tab, it's told of and kept" {
   set_time_limit(120s)
   (move, is_heard) = (Move.all[each(0..Move.all.size)], each(true, false))
-  tab = open_with(none)
+  tab = open_with_save(none)
   post(tab)
   tab.click("Wait")
   tab.store(:local, save_key, zebra_save, is_heard: is_heard)
@@ -119,7 +111,7 @@ test "whatever happens, an unreadable save is never replaced untold or unkept" {
 
   // A session takes seconds, so there are a few long ones, and not hundreds of generated ones.
   var rng = random.new(each(1, 2, 3, 4))
-  tab = open_with(none)
+  tab = open_with_save(none)
 
   // `told_of` is the unreadable save that the tab last found there, if it did find one.
   var told_of: Text? = none, is_showing = false, last_replaced: Text? = none
@@ -163,7 +155,7 @@ test "whatever happens, an unreadable save is never replaced untold or unkept" {
 
 test "the latest unreadable save is the one that's kept, however many came before it" {
   set_time_limit(120s)
-  tab = open_with(none)
+  tab = open_with_save(none)
   for save in strange_saves.filter(save => not is_readable(save)) {
     tab.store(:local, save_key, save)
     tab.click("Wait")
@@ -172,7 +164,7 @@ test "the latest unreadable save is the one that's kept, however many came befor
 }
 
 test "a text that comes back after it was replaced is told of again" {
-  tab = open_with(zebra_save)
+  tab = open_with_save(zebra_save)
   tab.click("OK")
   tab.click("Wait")
   expect notices(tab) == 0
@@ -182,7 +174,7 @@ test "a text that comes back after it was replaced is told of again" {
 }
 
 test "each open tab is told, and one that was being played keeps its game" {
-  tab = open_with(none)
+  tab = open_with_save(none)
   post(tab)
   tab.store(:local, save_key, zebra_save)
   other = open_tab("/")
@@ -199,13 +191,13 @@ test "each open tab is told, and one that was being played keeps its game" {
 }
 
 test "an open tab that hadn't been played says that it's a new game" {
-  tab = open_with(none)
+  tab = open_with_save(none)
   tab.store(:local, save_key, zebra_save)
   expect tab.is_visible(new_game)
 }
 
 test "with storage full, the text stays in place, and a notice that's dismissed stays away" {
-  tab = open_with(zebra_save)
+  tab = open_with_save(zebra_save)
   tab.set_storage_full(true)
   tab.click("OK")
   click_times(tab, "Wait", 2)
@@ -219,7 +211,7 @@ test "with storage full, the text stays in place, and a notice that's dismissed 
 test "a text that there's no room to copy isn't replaced" {
   set_time_limit(120s)
   huge = "?".repeat(3_000_000)
-  tab = open_with(huge)
+  tab = open_with_save(huge)
 
   // Asking about layout moves the test to Chromium, whose storage holds about 5 MB.
   _ = tab.bounding_box(css(".toast"))
@@ -231,7 +223,7 @@ test "a text that there's no room to copy isn't replaced" {
 
 test "the notice outlasts the album's news, and covers nothing that's needed to play" {
   set_time_limit(120s)
-  tab = open_with(zebra_save)
+  tab = open_with_save(zebra_save)
   post(tab)
   expect tab.count(css(".toast")) == 2
   wait(1m)

@@ -2,15 +2,11 @@
 import json
 import test_tabs { BrowserTab, css, open_blank_tab, role }
 import ./app
-import ./page_steps { open_with_save, plot, refusal, save_key }
-import ./progress { Progress }
-import ./samples { last_orders, shower }
+import ./progress
+import ./testing/page_steps { open_with_save, plot, press_each, refusal, save_key, saved }
+import ./testing/samples { last_orders, shower }
 
 with test_tabs
-
-fn press_each(tab: BrowserTab, keys: Str) {
-  for key in keys.words() { tab.press(key) }
-}
 
 // Presses Tab until the target has the focus.
 fn tab_to(tab: BrowserTab, target: Str, key: Str = "tab") {
@@ -23,10 +19,6 @@ fn tab_to(tab: BrowserTab, target: Str, key: Str = "tab") {
 }
 
 fn back_to(tab: BrowserTab, target: Str) { tab_to(tab, target, key: "shift+tab") }
-
-fn saved(tab: BrowserTab) -> Progress {
-  json.decode<Progress>(tab.stored(:local, save_key) else "")
-}
 
 const on_map = css(".plots [tabindex='0']")
 const open_tray = css("[role=tab][aria-selected=true]")

@@ -1,10 +1,11 @@
 // Steps that tests take on a save, as a tab that's up to date would.
-import ./design { Design, Edit, Patch, Sketch }
-import ./grid { address, plot_at, plot_count }
-import ./level { Wish }
-import ./progress { Progress, Revision }
-import ./weather { Shower }
-import ./words { Word }
+import ../design { Design, Edit, Patch, Sketch }
+import ../grid { address, plot_at, plot_count }
+import ../level { Wish }
+import ../progress { Progress, Revision }
+import ../village { Village }
+import ../weather { Shower }
+import ../words { Word }
 
 pub fn made(title: Str, start: Design) -> Progress {
   var progress = Progress()
@@ -12,6 +13,9 @@ pub fn made(title: Str, start: Design) -> Progress {
   progress.go_to(copy progress.level_id, false)
   progress
 }
+
+// The maker's village that the player is in.
+pub fn own(progress: Progress) -> Village { progress.own_village() else panic("it was made") }
 
 pub fn send(edit progress: Progress, waits: Int, word: Word, spot: Str) {
   level = progress.level()

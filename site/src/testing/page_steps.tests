@@ -1,6 +1,7 @@
 // Steps and questions that the page's tests share.
 import json
 import test_tabs { BrowserTab, css, open_blank_tab, role }
+import ../progress { Progress }
 import ./samples { last_orders }
 import ./saved_steps { finish_in_two, made }
 
@@ -10,6 +11,10 @@ pub fn plot(address: Str) -> Text { css("#plot-{address}") }
 
 pub fn click_times(tab: BrowserTab, label: Str, times: Int) {
   for _ in 0..times { tab.click(label) }
+}
+
+pub fn press_each(tab: BrowserTab, keys: Str) {
+  for key in keys.words() { tab.press(key) }
 }
 
 // The word that the envelope says will arrive.
@@ -56,13 +61,22 @@ pub fn put(tab: BrowserTab, choice: Str, address: Str) {
 // The reason that the workshop is giving for a refusal, or "".
 pub fn refusal(tab: BrowserTab) -> Text { tab.texts(css(".refusal")).join("") }
 
-// Opens the page on a save, with the sound off.
-pub fn open_with_save(save: Str, browser: Str = "tab") -> BrowserTab {
+// Opens the page on a save, or on none, with the sound off.
+pub fn open_with_save(save: Str?, browser: Str = "tab") -> BrowserTab {
   tab = open_blank_tab(browser: browser)
   tab.store(:local, save_key, save)
   tab.visit("/")
   tab.click("Mute")
   tab
+}
+
+pub fn saved(tab: BrowserTab) -> Progress {
+  json.decode<Progress>(tab.stored(:local, save_key) else "")
+}
+
+// Gives `tab` the save that was made in `other`, without telling it.
+pub fn miss_moves(tab: BrowserTab, other: BrowserTab) {
+  tab.store(:local, save_key, other.stored(:local, save_key), is_heard: false)
 }
 
 pub fn open_tray(tab: BrowserTab, name: Str) { tab.click(role(:tab, name)) }
@@ -95,6 +109,11 @@ pub fn make_two_ways() -> BrowserTab {
   open_tray(tab, "Blueprints")
   put(tab, "house", "C3")
   tab
+}
+
+// "Last orders", made and not yet played.
+pub fn open_unplayed() -> BrowserTab {
+  open_with_save(json.encode(made("Last orders", last_orders())))
 }
 
 // "Last orders" as it is when it gives link B.

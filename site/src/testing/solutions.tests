@@ -1,5 +1,5 @@
 // A way to finish each commission in par, by following its hint.
-import ./words { Word }
+import ../words { Word }
 
 pub data Move { waits: Int, word: Word, address: Text }
 

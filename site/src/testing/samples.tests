@@ -1,9 +1,9 @@
 // Villages that several files' tests make.
-import ./design { Design, Edit, edited }
-import ./grid { plot_at }
-import ./level { Wish }
-import ./weather { Shower }
-import ./words { Wind, Word }
+import ../design { Design, Edit, edited }
+import ../grid { plot_at }
+import ../level { Wish }
+import ../weather { Shower }
+import ../words { Wind, Word }
 
 pub fn shower(start: Str, length: Int, wind: Wind) -> Shower {
   Shower { start: plot_at(start), length, wind }
