@@ -7,8 +7,8 @@ import ./design
 import ./link
 import ./progress { Progress }
 import ./testing/page_steps { open_village, open_with_save, save_key, tally, wait_and_post }
-import ./testing/samples { link_b, old_save }
-import ./village { Village }
+import ./testing/sample_links { link_titled }
+import ./testing/samples { old_save }
 
 with test_tabs
 
@@ -50,13 +50,9 @@ fn Browser.settle(edit self) {
   }
 }
 
-fn link_to(title: Str) -> Text {
-  "/#{link.code_for(Village { ..link.read(link_b), title }) else panic("it was finished")}"
-}
-
 fn open_at_once(save: Str, titles: [Text]) -> Browser {
   var browser = open_browser(save, titles.size)
-  for index, title in titles { browser.tabs[index].visit(link_to(title)) }
+  for index, title in titles { browser.tabs[index].visit("/#{link_titled(title)}") }
   browser.settle()
   browser
 }
@@ -169,7 +165,7 @@ test "whatever else a tab does meanwhile, a link loses no village or letter with
     }
 
     opened = openers.map(_ => "No. {rng.below(7)}")
-    for index, tab in openers { tab.visit(link_to(opened[index])) }
+    for index, tab in openers { tab.visit("/#{link_titled(opened[index])}") }
     browser.settle()
 
     var refused = List<Text>()
@@ -199,7 +195,7 @@ test "a link that's crowded out after its tab has closed waits until there's roo
   set_time_limit(120s)
   tab = open_with_save(save_with(29))
   for place, title in ["One", "Two"] {
-    tab.store(:local, "{save_key}.link.{place}.closed", link_to(title)[2..])
+    tab.store(:local, "{save_key}.link.{place}.closed", link_titled(title))
   }
 
   expect listed(tab)[29..] == ["One"] and tab.count(css(".toast")) == 0
@@ -209,12 +205,12 @@ test "a link that's crowded out after its tab has closed waits until there's roo
 
 test "a link that a move has saved isn't opened again by a tab that still finds it in the inbox" {
   tab = open_with_save(old_save)
-  tab.visit(link_to("One"))
+  tab.visit("/#{link_titled("One")}")
   inbox = stored(tab).filter((key, _) => key.contains(".link."))
   expect inbox.size == 1
   delete(tab, "One")
   for key, code in inbox { tab.store(:local, key, code) }
   expect listed(tab) == []
-  tab.visit(link_to("One"))
+  tab.visit("/#{link_titled("One")}")
   expect listed(tab) == ["One"]
 }

@@ -7,7 +7,8 @@ import ./testing/page_steps {
   open_unplayed, open_village, open_with_save, play_again, plot, promised, put, refusal, save_key,
   send, tally, wait_and_post,
 }
-import ./testing/samples { link_b, two_ways }
+import ./testing/sample_links { link_in_two }
+import ./testing/samples { two_ways }
 import ./testing/saved_steps { made }
 
 with test_tabs
@@ -43,7 +44,7 @@ test "decorating keeps the letters and the seal, and gives a new link with the s
   expect tiles(tab, "H1 A6 E4 C3") == "pine house ale table"
   expect tally(tab) == "2 letters sent · gold seal for 2" and tab.is_visible(gold_for_two)
   sent = copied(tab)
-  expect sent != "/#{link_b}"
+  expect sent != "/#{link_in_two}"
 
   friend = open_tab(sent, browser: "friend")
   friend.click("Mute")
@@ -51,7 +52,7 @@ test "decorating keeps the letters and the seal, and gives a new link with the s
   wait_and_post(friend, 1, "E4")
   wait_and_post(friend, 6, "C3")
   expect friend.is_visible(gold_for_two)
-  friend.visit("/#{link_b}")
+  friend.visit("/#{link_in_two}")
   expect tiles(friend, "H1 A6 E4 C3") == "- - - -" and kept_postcards(friend).size == 2
 }
 
@@ -61,7 +62,7 @@ test "swapping scenery and taking it away brings the first link back" {
   decorate(tab, "larch", "H1")
   decorate(tab, "grass", "H1")
   decorate(tab, "grass", "A6")
-  expect copied(tab) == "/#{link_b}"
+  expect copied(tab) == "/#{link_in_two}"
   expect kept_postcards(tab) == ["Last orders: Yours · gold seal for 2"]
   expect tab.count(css(".kept [aria-label='gold seal']")) == 1
 }

@@ -9,7 +9,8 @@ import ./levels
 import ./link
 import ./sideways { Phone, is_inside, open_phone }
 import ./testing/page_steps { open_village, plot, promised, save_key }
-import ./testing/samples { last_orders, link_b }
+import ./testing/sample_links { link_in_two, link_titled }
+import ./testing/samples { last_orders }
 import ./testing/saved_steps { largest, longest_title, made, own }
 import ./village { Village }
 import ./words { Word }
@@ -56,7 +57,7 @@ test "each village shows its whole brief with the game, and then its hint" {
 test "a received village's whole brief is in sight" {
   set_time_limit(120s)
   phone = each_window()
-  phone.tab.visit("/#{link_b}")
+  phone.tab.visit("/#{link_in_two}")
   expect is_brief_showing(phone, ".commission h2") and is_brief_showing(phone, ".tally")
   expect_all_in_sight(phone)
 }
@@ -144,11 +145,6 @@ fn with_stamps(count: Int) -> Sketch {
   Sketch { ..last_orders(), stock: [Word.stable] + others[..count - 1] }
 }
 
-fn receive(tab: BrowserTab, title: Str, design: Design) {
-  village = Village { ..link.read(link_b), title, design }
-  tab.visit("/#{link.code_for(village) else panic("it was finished")}")
-}
-
 // The smallest windows, each side of where a style sheet changes, and others that are drawn.
 fn windows_to_try(seed: Int) -> List<(Int, Int)> {
   var rng = random.new(seed), windows = List<(Int, Int)>()
@@ -201,7 +197,7 @@ fn set_up(tab: BrowserTab, scene: Scene, stocked: Design) {
       open_village(tab, "10. The edge of the world")
       tab.click(css(".hint"))
     }
-    else => receive(tab, "W".repeat(40), stocked)
+    else => tab.visit("/#{link_titled("W".repeat(40), design: stocked)}")
   }
 
   tab.click(plot(if scene == :longest_refusal { "I1" } else { "E4" }))
@@ -224,7 +220,7 @@ test "five stamps leave room for a received village's brief on a laptop" {
   set_time_limit(120s)
   phone = open_phone(1366, 657)
   five = Sketch { ..last_orders(), stock: [:stable, :lane, :arcade, :plane, :bridge] }
-  receive(phone.tab, "Last orders", five)
+  phone.tab.visit("/#{link_titled("Last orders", design: five)}")
   expect phone.tab.has_text(css(".commission > p"), "it can pay to wait")
   expect is_brief_showing(phone, ".commission > p")
 }
@@ -234,7 +230,7 @@ test "a laptop shows what the game is, and every stamp, however many stamps ther
   (title, width, height) = each(("Last orders", 1366, 657), ("W".repeat(40), 1280, 720))
   phone = open_phone(width, height)
   for count in 1..=20 {
-    receive(phone.tab, title, with_stamps(count))
+    phone.tab.visit("/#{link_titled(title, design: with_stamps(count))}")
     expect phone.tab.count(css(".stamps button")) == count
     expect is_brief_showing(phone, ".commission h2") and is_brief_showing(phone, ".commission > p")
     expect_all_in_sight(phone)

@@ -5,7 +5,8 @@ import ./grid { address }
 import ./level { Level }
 import ./levels
 import ./progress { Progress }
-import ./testing/samples { last_orders, link_b, wish }
+import ./testing/sample_links { Part, forged, link_in_two, link_titled }
+import ./testing/samples { last_orders, wish }
 import ./testing/saved_steps { finish_in_two, largest, made, own, send }
 import ./testing/solutions
 
@@ -16,22 +17,12 @@ fn refusal(code: Str) -> Flaw? {
   none
 }
 
-// Link B with one of its parts rewritten, and a checksum to match.
-pub fn forged(part: Int, text: Str) -> Text {
-  var parts: List<Text> = link_b.split('.').list()[..8].map(written => "{written}")
-  parts[part] = text
-  sealed(parts.join("."))
-}
-
-// Link B with another title, which needn't be allowed.
-pub fn titled(title: Str) -> Text { write(Village { ..read(link_b), title }) }
-
 test "a link that was sent goes on opening as the same village" {
   var progress = made("Last orders", last_orders())
   expect code_for(own(progress)) is none
   finish_in_two(edit progress)
-  expect code_of(progress) == link_b
-  village = read(link_b)
+  expect code_of(progress) == link_in_two
+  village = read(link_in_two)
   expect village.title == "Last orders" and village.design == last_orders() and village.is_received
   expect village.level("").par == 2
 }
@@ -97,60 +88,59 @@ test "a village that took 31 letters has no link, and one that's written for it 
 }
 
 test "a link that's cut short, or has any one character changed, is damaged" {
-  for at in 0..link_b.size {
-    other = if link_b[at] == '1' { "0" } else { "1" }
-    expect refusal(link_b[..at]) == :damaged
-    expect refusal("{link_b[..at]}{other}{link_b[at + 1..]}") == :damaged
+  for at in 0..link_in_two.size {
+    other = if link_in_two[at] == '1' { "0" } else { "1" }
+    expect refusal(link_in_two[..at]) == :damaged
+    expect refusal("{link_in_two[..at]}{other}{link_in_two[at + 1..]}") == :damaged
   }
 
-  expect refusal(link_b + "0") == :damaged
+  expect refusal(link_in_two + "0") == :damaged
 }
 
 test "a link in good form is refused if it breaks a limit, or its letters don't finish it" {
-  (office, map, showers, stock, wishes, solution, title) = (1, 2, 3, 4, 5, 6, 7)
-  cases: List<(Int, Text, Flaw)> = [
-    (0, "v2", :damaged),
-    (title, "雨0", :damaged),
-    (showers, "R1", :damaged),
-    (office, "", :over_limits),
-    (office, "SS", :over_limits),
-    (office, "s", :over_limits),
-    (office, "T", :over_limits),  // That's C4, which has a lane.
-    (map, "0".repeat(53), :over_limits),
-    (map, "E" + "0".repeat(53), :over_limits),
-    (showers, "R10T10", :over_limits),
-    (showers, "R00", :over_limits),
-    (showers, "RA0", :over_limits),
-    (showers, "R12", :over_limits),
-    (stock, "", :over_limits),
-    (stock, "II", :over_limits),
-    (stock, "IL", :over_limits),  // ALE isn't a stamp.
-    (wishes, "", :over_limits),
-    (wishes, "LVJKLV", :over_limits),
-    (wishes, "LVJKLS", :over_limits),
-    (wishes, "LVJK0T", :over_limits),  // That asks for the lane at C4.
-    (wishes, "LVJKL0L1L2L3L4L5L6", :over_limits),
-    (title, "", :over_limits),
-    (title, "000W", :over_limits),  // That's a space.
-    (title, "001Z".repeat(41), :over_limits),
-    (title, "zzzz", :over_limits),
-    (title, "0ENs", :over_limits),  // That's half of a UTF-16 pair.
-    (title, "001Z".repeat(5000), :over_limits),
-    (showers, "R11", :unfinished),
-    (solution, "", :unfinished),
-    (solution, "IV1", :unfinished),
-    (solution, "IV1IK6IK0", :unfinished),
-    (solution, "LV0JK0", :unfinished),  // That orders ALE and TABLE themselves.
+  cases: List<(Part, Text, Flaw)> = [
+    (:version, "v2", :damaged),
+    (:title, "雨0", :damaged),
+    (:showers, "R1", :damaged),
+    (:office, "", :over_limits),
+    (:office, "SS", :over_limits),
+    (:office, "s", :over_limits),
+    (:office, "T", :over_limits),  // That's C4, which has a lane.
+    (:map, "0".repeat(53), :over_limits),
+    (:map, "E" + "0".repeat(53), :over_limits),
+    (:showers, "R10T10", :over_limits),
+    (:showers, "R00", :over_limits),
+    (:showers, "RA0", :over_limits),
+    (:showers, "R12", :over_limits),
+    (:stock, "", :over_limits),
+    (:stock, "II", :over_limits),
+    (:stock, "IL", :over_limits),  // ALE isn't a stamp.
+    (:wishes, "", :over_limits),
+    (:wishes, "LVJKLV", :over_limits),
+    (:wishes, "LVJKLS", :over_limits),
+    (:wishes, "LVJK0T", :over_limits),  // That asks for the lane at C4.
+    (:wishes, "LVJKL0L1L2L3L4L5L6", :over_limits),
+    (:title, "", :over_limits),
+    (:title, "000W", :over_limits),  // That's a space.
+    (:title, "001Z".repeat(41), :over_limits),
+    (:title, "zzzz", :over_limits),
+    (:title, "0ENs", :over_limits),  // That's half of a UTF-16 pair.
+    (:title, "001Z".repeat(5000), :over_limits),
+    (:showers, "R11", :unfinished),
+    (:solution, "", :unfinished),
+    (:solution, "IV1", :unfinished),
+    (:solution, "IV1IK6IK0", :unfinished),
+    (:solution, "LV0JK0", :unfinished),  // That orders ALE and TABLE themselves.
   ]
   for (part, text, expected) in cases { expect refusal(forged(part, text)) == expected }
-  expect refusal(forged(title, "001Z".repeat(40))) is none
+  expect refusal(forged(:title, "001Z".repeat(40))) is none
 }
 
 test "however a link is rewritten, a village that opens can be played to its gold seal" (
   seed: u32,
 ) {
   var rng = random.new(seed)
-  var text = "{link_b.cut_last('.').0}"
+  var text = "{link_in_two.cut_last('.').0}"
   for _ in 0..=rng.below(3) {
     (at, digit) = (rng.below(text.size), rng.below(if rng.below(2) == 0 { 14 } else { base }))
     text = "{text[..at]}{digits[digit..digit + 1]}{text[at + rng.below(2)..]}"
@@ -184,7 +174,7 @@ fn blank_characters() -> Set<Char> {
 test "any one character is a title, unless it's a space, a control or of zero width" {
   set_time_limit(120s)
   blank = blank_characters()
-  var village = read(link_b)
+  var village = read(link_in_two)
   for code in 0..=0x10FFFF {
     character = Char.of(u32(code)) else continue
     village.title = "{character}"
@@ -200,8 +190,9 @@ test "no link has a title of only blank characters, and beside a visible one the
   for character in blank_characters() { blank.push("{character}") }
   blank.sort()
   var parts = List.filled_by(rng.below(6) + 1, _ => copy blank[rng.below(500)])
-  expect refusal(titled(parts.join(""))) == :over_limits
-  expect code_for(Village { ..read(link_b), title: parts.join(""), is_received: false }) is none
+  expect refusal(link_titled(parts.join(""))) == :over_limits
+  expect code_for(Village { ..read(link_in_two), title: parts.join(""), is_received: false })
+    is none
   parts.insert(rng.below(parts.size + 1), "雨")
-  expect read(titled(parts.join(""))).title == parts.join("")
+  expect read(link_titled(parts.join(""))).title == parts.join("")
 }

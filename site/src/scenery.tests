@@ -6,6 +6,7 @@ import ./journal { Letter }
 import ./levels
 import ./link
 import ./progress { Progress, Revision }
+import ./testing/sample_links { link_in_two }
 import ./testing/samples { after_edits, last_orders, two_ways }
 import ./testing/saved_steps { finish_in_two, made, own, revise, send, start_over }
 import ./testing/solutions
@@ -74,7 +75,7 @@ test "a plot that the best finish builds on can't be decorated, until a better o
 
 test "a received village can't be decorated" {
   var progress = Progress()
-  expect progress.receive(link.read(samples.link_b))
+  expect progress.receive(link.read(link_in_two))
   before = copy progress
   expect paint(edit progress, :pine, "H1") == :unchanged and progress == before
 }

@@ -1,20 +1,18 @@
 import json
 import test_tabs { css, open_blank_tab, open_tab, wait }
 import ./design
-import ./link { forged }
+import ./link
 import ./progress { Progress }
 import ./testing/page_steps {
   built, click_times, copied, has_no_link, kept_postcards, make_last_orders, open_finished_in_two,
   open_tray, open_village, open_with_save, play_again, play_in_three, plot, post, promised,
   save_key, saved, send, tally, wait_and_post,
 }
-import ./testing/samples { link_b, old_save }
+import ./testing/sample_links { forged, link_in_three, link_in_two }
+import ./testing/samples { old_save }
 import ./testing/saved_steps { largest }
 
 with test_tabs
-
-// "Last orders" with a gold seal for 3.
-fn link_a() -> Text { forged(6, "IV0IV7IK6") }
 
 test "a maker gets a link by finishing the village, with a gold seal for their fewest letters" {
   set_time_limit(120s)
@@ -27,20 +25,21 @@ test "a maker gets a link by finishing the village, with a gold seal for their f
   expect built(tab, "E4") == "ale" and has_no_link(tab, "must be finished first")
   wait_and_post(tab, 6, "C3")
   expect built(tab, "C3") == "table" and tab.is_focused("Copy link")
-  expect copied(tab) == "/#{link_a()}" and tab.is_visible("Link copied, with a gold seal for 3.")
+  expect copied(tab) == "/#{link_in_three}"
+    and tab.is_visible("Link copied, with a gold seal for 3.")
   play_again(tab)
   wait_and_post(tab, 1, "E4")
   wait_and_post(tab, 6, "C3")
-  expect copied(tab) == "/#{link_b}" and tally(tab) == "2 letters sent · gold seal for 2"
+  expect copied(tab) == "/#{link_in_two}" and tally(tab) == "2 letters sent · gold seal for 2"
   play_again(tab)
   play_in_three(tab)
   expect tab.is_visible("Built with 3 letters. It can be done with 2, for the gold seal.")
-  expect copied(tab) == "/#{link_b}"
+  expect copied(tab) == "/#{link_in_two}"
 }
 
 test "a link adds its village unplayed, and resumes it, and another link is another village" {
   set_time_limit(120s)
-  tab = open_tab("/#{link_b}")
+  tab = open_tab("/#{link_in_two}")
   tab.click("Mute")
   expect tab.texts(css(".commission h2")) == ["Last orders"]
   expect tally(tab) == "0 letters sent · gold seal for 2" and promised(tab) == []
@@ -55,15 +54,15 @@ test "a link adds its village unplayed, and resumes it, and another link is anot
   tab.click("Close")
 
   open_village(tab, "1. First post")
-  tab.visit("/#{link_b}")
+  tab.visit("/#{link_in_two}")
   expect built(tab, "E4") == "ale"
   expect kept_postcards(tab) == ["Last orders: Received · gold seal for 2"]
-  tab.visit("/#{link_a()}")
+  tab.visit("/#{link_in_three}")
   expect tally(tab) == "0 letters sent · gold seal for 3" and built(tab, "E4") is none
   play_in_three(tab)
   expect tab.is_visible("Built with 3 letters, which earns the gold seal.")
 
-  tab.visit("/#{link_b}")
+  tab.visit("/#{link_in_two}")
   tab.click("Start over")
   tab.click("Clear it")
   play_in_three(tab)
@@ -78,7 +77,7 @@ test "a link adds its village unplayed, and resumes it, and another link is anot
 }
 
 test "a link tells someone who has never seen the game what it is" {
-  tab = open_tab("/#{link_b}")
+  tab = open_tab("/#{link_in_two}")
   expect tab.count(css("dialog")) == 0
   for phrase in [
     "builder makes whatever arrives",
@@ -91,11 +90,11 @@ test "a link tells someone who has never seen the game what it is" {
 
 test "beating the maker earns gold, and leaves the link's gold seal as it was" {
   set_time_limit(120s)
-  tab = open_tab("/#{link_a()}")
+  tab = open_tab("/#{link_in_three}")
   tab.click("Mute")
   wait_and_post(tab, 1, "E4")
   wait_and_post(tab, 6, "C3")
-  tab.visit("/#{link_a()}")
+  tab.visit("/#{link_in_three}")
   expect tab.is_visible("Built with 2 letters, which earns the gold seal.")
   expect kept_postcards(tab) == ["Last orders: Received · gold seal for 3"]
 }
@@ -151,11 +150,11 @@ test "a village that took 31 letters says why it has no link" {
 test "a bad link gets a notice until it's dismissed, and the save is the same text" {
   set_time_limit(120s)
   (code, why) = each(
-    (link_b[..link_b.size - 10], "it's damaged"),
+    (link_in_two[..link_in_two.size - 10], "it's damaged"),
     ("%E0%A4%A", "it's damaged"),
-    (forged(6, "IV1"), "within its gold seal"),
-    (forged(3, "R11"), "within its gold seal"),
-    (forged(3, "R10T10"), "breaks the rules"),
+    (forged(:solution, "IV1"), "within its gold seal"),
+    (forged(:showers, "R11"), "within its gold seal"),
+    (forged(:showers, "R10T10"), "breaks the rules"),
   )
   before: Text? = each(some(old_save), none)
   tab = open_blank_tab()
@@ -171,7 +170,7 @@ test "a bad link gets a notice until it's dismissed, and the save is the same te
 test "a link that's opened on an unreadable save doesn't replace it untold or unkept" {
   tab = open_blank_tab()
   tab.store(:local, save_key, "zebra")
-  tab.visit("/#{link_b}")
+  tab.visit("/#{link_in_two}")
   expect tab.has_text(css(".toast"), "couldn't be read, so this is a new game")
   expect tab.stored(:local, save_key) == "zebra"
   tab.click("Wait")
@@ -180,7 +179,7 @@ test "a link that's opened on an unreadable save doesn't replace it untold or un
 }
 
 test "a link's village outlasts a reload, and the next move takes it from the inbox to the save" {
-  tab = open_tab("/#{link_b}")
+  tab = open_tab("/#{link_in_two}")
   tab.reload()
   expect tab.texts(css(".commission h2")) == ["Last orders"]
     and tab.is_visible("To the builder at …")
@@ -192,7 +191,7 @@ test "a link's village outlasts a reload, and the next move takes it from the in
 test "with storage full, a link opens and says that it isn't saved, until a move saves it" {
   tab = open_with_save(old_save)
   tab.set_storage_full(true)
-  tab.visit("/#{link_b}")
+  tab.visit("/#{link_in_two}")
   expect tab.has_text(css(".toast"), "couldn't be saved on this device, so keep the link")
   wait_and_post(tab, 1, "E4")
   tab.set_storage_full(false)
@@ -203,7 +202,7 @@ test "with storage full, a link opens and says that it isn't saved, until a move
 
 test "moves that can't be saved neither lose a link's village nor keep going back to it" {
   tab = open_with_save(old_save)
-  tab.visit("/#{link_b}")
+  tab.visit("/#{link_in_two}")
   tab.set_storage_full(true)
   for _ in 0..2 { open_village(tab, "2. Happy accidents") }
   expect tab.texts(css(".commission h2")) == ["2. Happy accidents"]
@@ -241,33 +240,33 @@ test "a copy of village 1 is finished, sent and deleted, and an old save is as i
 test "with 30 villages kept, a link that was received resumes, and a new one waits for room" {
   set_time_limit(120s)
   var progress = Progress()
-  expect progress.receive(link.read(link_b))
+  expect progress.receive(link.read(link_in_two))
   saved_steps.send(edit progress, 1, :stable, "E4")
   for number in 2..=30 { expect progress.make("No. {number}", design.blank()) }
   tab = open_with_save(json.encode(progress))
   before = tab.stored(:local, save_key)
-  tab.visit("/#{link_a()}")
+  tab.visit("/#{link_in_three}")
   expect tab.has_text(css(".toast"), "keeps 30 villages") and tab.stored(:local, save_key) == before
   tab.click("OK")
-  tab.visit("/#{link_b}")
+  tab.visit("/#{link_in_two}")
   expect built(tab, "E4") == "ale" and kept_postcards(tab).size == 30
   tab.click("Delete No. 9")
   tab.click("Delete it")
-  tab.visit("/#{link_a()}")
+  tab.visit("/#{link_in_three}")
   expect tally(tab) == "0 letters sent · gold seal for 3" and kept_postcards(tab).size == 30
 }
 
 test "two tabs that open the same link add one village" {
-  (first, second) = (open_tab("/#{link_b}"), open_tab("/#{link_b}"))
+  (first, second) = (open_tab("/#{link_in_two}"), open_tab("/#{link_in_two}"))
   expect kept_postcards(first).size == 1 and kept_postcards(second).size == 1
 }
 
 test "a damaged link leaves the Album open, and a whole one closes it" {
   tab = open_tab("/")
   tab.click("Album")
-  tab.visit("/#{link_b[..link_b.size - 3]}")
+  tab.visit("/#{link_in_two[..link_in_two.size - 3]}")
   expect tab.has_text(css(".toast"), "it's damaged") and tab.texts(css(".folder h2")) == ["Album"]
-  tab.visit("/#{link_b}")
+  tab.visit("/#{link_in_two}")
   expect tab.count(css(".folder")) == 0 and tab.texts(css(".commission h2")) == ["Last orders"]
 }
 
@@ -278,7 +277,7 @@ test "a link that's opened during a walk ends it, and its letter is still built"
   tab.click("Post it")
   wait(500ms)
   expect tab.is_visible("Skip")
-  tab.visit("/#{link_b}")
+  tab.visit("/#{link_in_two}")
   expect not tab.is_visible("Skip") and tally(tab) == "0 letters sent · gold seal for 2"
   expect tab.is_visible("To the builder at …") and tab.count(css(".plots [aria-pressed=true]")) == 0
   expect tab.has_text(css(".toast"), "New in your album: RIDGE.")
@@ -288,8 +287,8 @@ test "a link that's opened during a walk ends it, and its letter is still built"
 
 test "a waiting link that's damaged is passed over without a notice" {
   tab = open_blank_tab()
-  tab.store(:local, "{save_key}.link.1.cut", link_b[..link_b.size - 3])
-  tab.store(:local, "{save_key}.link.2.whole", link_b)
+  tab.store(:local, "{save_key}.link.1.cut", link_in_two[..link_in_two.size - 3])
+  tab.store(:local, "{save_key}.link.2.whole", link_in_two)
   tab.visit("/")
   expect tab.texts(css(".commission h2")) == ["Last orders"] and tab.count(css(".toast")) == 0
   tab.click("Wait")

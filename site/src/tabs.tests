@@ -1,11 +1,9 @@
 // Tests of a tab that has missed another tab's move, as one that's frozen in the background does.
-import json
 import random
 import test_tabs { BrowserTab, css, open_tab }
 import ./app
 import ./grid { plot_at }
 import ./levels
-import ./progress
 import ./testing/page_steps {
   built, click_times, miss_moves, open_village, plot, post, promised, save_key, saved, send,
 }

@@ -2,13 +2,14 @@
 import json
 import test_tabs { css, open_tab }
 import ./app
-import ./link { titled }
+import ./link
 import ./progress { Progress }
 import ./testing/page_steps {
   built, copied, has_no_link, kept_postcards, make_two_ways, open_village, refusal,
   open_finished_in_two, open_with_save, save_key, tally, wait_and_post,
 }
-import ./testing/samples { last_orders, link_b, old_save }
+import ./testing/sample_links { link_in_two, link_titled }
+import ./testing/samples { last_orders, old_save }
 import ./testing/saved_steps { finish_in_two, made, send }
 
 with test_tabs
@@ -19,13 +20,13 @@ test "a title of one zero-width space withholds the link, until there's a title 
   tab.type("Title", "\u{200B}")
   expect has_no_link(tab, "needs a title")
   tab.type("Title", "Last orders")
-  expect copied(tab) == "/#{link_b}"
+  expect copied(tab) == "/#{link_in_two}"
 }
 
 test "a link whose title shows nothing is refused with a notice, and the save is untouched" {
   tab = open_with_save(old_save)
   keys = tab.stored_keys(:local)
-  tab.visit("/#{titled(each("\u{200B}", "\u{0}", "\u{2060} \u{200B}"))}")
+  tab.visit("/#{link_titled(each("\u{200B}", "\u{0}", "\u{2060} \u{200B}"))}")
   expect tab.has_text(css(".toast"), "That link wasn't opened")
   expect tab.stored(:local, save_key) == old_save and tab.stored_keys(:local) == keys
   expect kept_postcards(tab) == []
@@ -45,7 +46,7 @@ fn untitled(progress: Progress) -> Text { json.encode(progress).replace("Last or
 test "a received village that was saved with such a title can be played, copied and deleted" {
   set_time_limit(120s)
   var progress = json.decode<Progress>(old_save)
-  expect progress.receive(link.read(link_b))
+  expect progress.receive(link.read(link_in_two))
   send(edit progress, 1, :stable, "E4")
   tab = open_with_save(untitled(progress))
   expect tab.count(css(".toast")) == 0 and tab.texts(css(".commission h2")) == ["Untitled"]
@@ -68,7 +69,7 @@ test "a maker's village that was saved with such a title waits in the workshop f
   tab = open_with_save(untitled(progress))
   expect tab.is_visible("Workshop") and has_no_link(tab, "needs a title")
   tab.type("Title", "Last orders")
-  expect tab.value("Title") == "Last orders" and copied(tab) == "/#{link_b}"
+  expect tab.value("Title") == "Last orders" and copied(tab) == "/#{link_in_two}"
   tab.click("Play")
   expect tally(tab) == "2 letters sent · gold seal for 2" and built(tab, "C3") == "table"
 }

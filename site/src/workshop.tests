@@ -1,8 +1,6 @@
 // Tests of making a village with only a keyboard, or only a finger.
-import json
 import test_tabs { BrowserTab, css, open_blank_tab, role }
 import ./app
-import ./progress
 import ./testing/page_steps { open_with_save, plot, press_each, refusal, save_key, saved }
 import ./testing/samples { last_orders, shower }
 

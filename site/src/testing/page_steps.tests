@@ -81,7 +81,7 @@ pub fn miss_moves(tab: BrowserTab, other: BrowserTab) {
 
 pub fn open_tray(tab: BrowserTab, name: Str) { tab.click(role(:tab, name)) }
 
-// The ticket's village, made from grass by a maker who has ALE and TABLE in the album.
+// "Last orders", made from grass by a maker who has ALE and TABLE in the album.
 pub fn make_last_orders() -> BrowserTab {
   tab = open_with_save(`{"accidents": ["ale", "table"]}`)
   make_village(tab)
@@ -116,14 +116,14 @@ pub fn open_unplayed() -> BrowserTab {
   open_with_save(json.encode(made("Last orders", last_orders())))
 }
 
-// "Last orders" as it is when it gives link B.
+// "Last orders" as it is when it gives `link_in_two`.
 pub fn open_finished_in_two() -> BrowserTab {
   var progress = made("Last orders", last_orders())
   finish_in_two(edit progress)
   open_with_save(json.encode(progress))
 }
 
-// The ticket's first way to finish "Last orders".
+// Finishes "Last orders" with one letter more than it needs.
 pub fn play_in_three(tab: BrowserTab) {
   wait_and_post(tab, 0, "E4")
   wait_and_post(tab, 7, "E4")

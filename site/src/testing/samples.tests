@@ -28,11 +28,8 @@ pub fn after_edits(start: Design, edits: [Edit]) -> Design {
   current
 }
 
+// Its one stamp is STABLE, which one shower has to soak into ALE at E4 and TABLE at C3.
 pub fn last_orders() -> Design { after_edits(design.blank(), last_orders_edits()) }
-
-// "Last orders" finished in two letters, as the first release that had links wrote it.
-pub const link_b = "v1.S.000000000000000000000000000002200000000000000000000000."
-  + "R10.I.LVJK.IV1IK6.001E001Z001r001s000W001n001q001c001d001q001r.f08b5b56"
 
 // A save as an earlier release wrote it, with village 1 finished in gold.
 pub const old_save = `{"level_id":"first_post","journals":{"first_post":{"letters":[`

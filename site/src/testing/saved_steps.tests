@@ -34,13 +34,14 @@ pub fn revise(edit progress: Progress, change: Edit, may_clear: Bool = true) -> 
   progress.revise_as_seen(seen, change, may_clear)
 }
 
-// The first of the ticket's two ways to finish "Last orders".
+// Finishes "Last orders" with one letter more than it needs.
 pub fn finish_in_three(edit progress: Progress) {
   send(edit progress, 0, :stable, "E4")
   send(edit progress, 7, :stable, "E4")
   send(edit progress, 6, :stable, "C3")
 }
 
+// Finishes "Last orders" in as few letters as it can be.
 pub fn finish_in_two(edit progress: Progress) {
   send(edit progress, 1, :stable, "E4")
   send(edit progress, 6, :stable, "C3")
