@@ -1,4 +1,5 @@
-// Tests that the game is in sight on an upright phone, and on a small laptop.
+// Tests that the game is in sight in any window from 360x550 up. sideways.tests has a phone on its
+// side.
 import json
 import random
 import test_tabs { BrowserTab, css }
@@ -7,77 +8,79 @@ import ./design { Design, Sketch }
 import ./grid { address }
 import ./levels
 import ./link
-import ./sideways { Phone, is_inside, open_phone }
 import ./testing/page_steps { open_village, plot, promised, save_key }
 import ./testing/sample_links { link_in_two, link_titled }
 import ./testing/samples { last_orders }
 import ./testing/saved_steps { largest, longest_title, made, own }
+import ./testing/viewports { Viewport, is_inside, open_viewport }
 import ./village { Village }
 import ./words { Word }
 
 with test_tabs
 
-fn each_window() -> Phone {
+// An upright phone, and a small laptop.
+fn each_window() -> Viewport {
   (width, height) = each((390, 700), (1280, 720))
-  open_phone(width, height)
+  open_viewport(width, height)
 }
 
-fn expect_all_in_sight(phone: Phone) {
-  phone.expect_game_in_sight()
-  phone.expect_on_screen(".commission, .board, .stamps, .envelope, .controls")
+fn expect_all_in_sight(viewport: Viewport) {
+  viewport.expect_game_in_sight()
+  viewport.expect_on_screen(".commission, .board, .stamps, .envelope, .controls")
 }
 
-fn is_brief_showing(phone: Phone, selector: Str) -> Bool {
-  is_inside(phone.tab.bounding_box(css(selector)), phone.tab.bounding_box(css(".commission")))
+fn is_brief_showing(viewport: Viewport, selector: Str) -> Bool {
+  is_inside(viewport.tab.bounding_box(css(selector)), viewport.tab.bounding_box(css(".commission")))
 }
 
 test "in village 10, nothing covers the envelope's answer" {
   set_time_limit(120s)
-  phone = each_window()
-  open_village(phone.tab, "10. The edge of the world")
-  phone.tab.click(plot("E2"))
-  expect phone.tab.is_visible("Will arrive as RIDE")
-  expect_all_in_sight(phone)
+  viewport = each_window()
+  open_village(viewport.tab, "10. The edge of the world")
+  viewport.tab.click(plot("E2"))
+  expect viewport.tab.is_visible("Will arrive as RIDE")
+  expect_all_in_sight(viewport)
 }
 
 test "each village shows its whole brief with the game, and then its hint" {
   set_time_limit(300s)
-  phone = each_window()
+  viewport = each_window()
   for level in levels.all {
-    open_village(phone.tab, levels.heading(level))
-    if level.wishes.first() is some(wish) { phone.tab.click(plot(address(wish.plot))) }
-    expect is_brief_showing(phone, ".commission h2") and is_brief_showing(phone, ".tally")
-    expect_all_in_sight(phone)
-    phone.tab.click(css(".hint"))
-    expect is_brief_showing(phone, "#hint")
-    expect_all_in_sight(phone)
+    open_village(viewport.tab, levels.heading(level))
+    if level.wishes.first() is some(wish) { viewport.tab.click(plot(address(wish.plot))) }
+    expect is_brief_showing(viewport, ".commission h2") and is_brief_showing(viewport, ".tally")
+    expect_all_in_sight(viewport)
+    viewport.tab.click(css(".hint"))
+    expect is_brief_showing(viewport, "#hint")
+    expect_all_in_sight(viewport)
   }
 }
 
 test "a received village's whole brief is in sight" {
   set_time_limit(120s)
-  phone = each_window()
-  phone.tab.visit("/#{link_in_two}")
-  expect is_brief_showing(phone, ".commission h2") and is_brief_showing(phone, ".tally")
-  expect_all_in_sight(phone)
+  viewport = each_window()
+  viewport.tab.visit("/#{link_in_two}")
+  expect is_brief_showing(viewport, ".commission h2") and is_brief_showing(viewport, ".tally")
+  expect_all_in_sight(viewport)
 }
 
 test "a long title, 20 stamps and 8 blueprints leave the game in sight, in any weather" {
   set_time_limit(300s)
   title = each("W".repeat(40), longest_title)
-  phone = each_window()
-  tab = phone.tab
+  viewport = each_window()
+  tab = viewport.tab
   receive_crowded(tab, title)
-  expect tab.texts(css(".commission h2")) == [title] and is_brief_showing(phone, ".commission > p")
+  expect tab.texts(css(".commission h2")) == [title]
+    and is_brief_showing(viewport, ".commission > p")
   expect tab.count(css(".stamps button")) == 20 and tab.count(css(".wish")) == 8
   expect not tab.overflows_horizontally(css("html, .commission"))
-  expect_all_in_sight(phone)
+  expect_all_in_sight(viewport)
 
   tab.click(css(".stamps button", text: "stable"))
   tab.click(css(".commission li:last-child .wish"))
   for _ in 0..9 {
     expect promised(tab).size == 1
-    expect_all_in_sight(phone)
+    expect_all_in_sight(viewport)
     tab.click("Wait")
   }
 }
@@ -85,26 +88,27 @@ test "a long title, 20 stamps and 8 blueprints leave the game in sight, in any w
 test "the longest answer fits the envelope of a village with many stamps" {
   set_time_limit(120s)
   stocked = Sketch { ..last_orders(), stock: levels.named("open_country").stock }
-  phone = each_window()
-  tab = phone.tab
+  viewport = each_window()
+  tab = viewport.tab
   tab.store(:local, save_key, json.encode(made("Last orders", stocked)))
   tab.click(css(".stamps button", text: "stable"))
   tab.click(plot("E4"))
   tab.click("Wait")
   expect tab.is_visible("The rain will take S at C4, B at D4, T at E4.")
   expect tab.is_visible("That's the plan!")
-  expect_all_in_sight(phone)
+  expect_all_in_sight(viewport)
 }
 
-const ticket_windows: List<(Int, Int)> = [
+// Small phones, upright tablets, halves of a laptop's screen and short laptops.
+const ordinary_windows: List<(Int, Int)> = [
   (540, 640), (500, 640), (559, 640), (560, 550), (360, 550), (375, 553),
   (683, 657), (768, 954), (800, 900), (820, 700), (821, 550), (1366, 625),
 ]
 
-fn expect_in_sight_in(phone: Phone, windows: [(Int, Int)]) {
+fn expect_in_sight_in(viewport: Viewport, windows: [(Int, Int)]) {
   for (width, height) in windows {
-    phone.tab.resize(width, height)
-    expect_all_in_sight(Phone { ..phone, width, height })
+    viewport.tab.resize(width, height)
+    expect_all_in_sight(Viewport { ..viewport, width, height })
   }
 }
 
@@ -116,27 +120,27 @@ fn receive_crowded(tab: BrowserTab, title: Str) {
 
 test "ordinary windows show a new player's first answer" {
   set_time_limit(120s)
-  phone = open_phone(1280, 720)
-  expect phone.tab.is_visible("Will arrive as RIDGE")
-  expect_in_sight_in(phone, ticket_windows)
+  viewport = open_viewport(1280, 720)
+  expect viewport.tab.is_visible("Will arrive as RIDGE")
+  expect_in_sight_in(viewport, ordinary_windows)
 }
 
 test "ordinary windows show village 10's answer" {
   set_time_limit(120s)
-  phone = open_phone(1280, 720)
-  open_village(phone.tab, "10. The edge of the world")
-  phone.tab.click(plot("E2"))
-  expect phone.tab.is_visible("Will arrive as RIDE")
-  expect_in_sight_in(phone, ticket_windows)
+  viewport = open_viewport(1280, 720)
+  open_village(viewport.tab, "10. The edge of the world")
+  viewport.tab.click(plot("E2"))
+  expect viewport.tab.is_visible("Will arrive as RIDE")
+  expect_in_sight_in(viewport, ordinary_windows)
 }
 
 test "ordinary windows show the answer in a village with a long title, 20 stamps and 8 blueprints" {
   set_time_limit(120s)
-  phone = open_phone(1280, 720)
-  receive_crowded(phone.tab, "W".repeat(40))
-  phone.tab.click(css(".commission li:last-child .wish"))
-  expect promised(phone.tab).size == 1
-  expect_in_sight_in(phone, ticket_windows)
+  viewport = open_viewport(1280, 720)
+  receive_crowded(viewport.tab, "W".repeat(40))
+  viewport.tab.click(css(".commission li:last-child .wish"))
+  expect promised(viewport.tab).size == 1
+  expect_in_sight_in(viewport, ordinary_windows)
 }
 
 // "Last orders" with this many stamps, of which STABLE is the first.
@@ -145,7 +149,7 @@ fn with_stamps(count: Int) -> Sketch {
   Sketch { ..last_orders(), stock: [Word.stable] + others[..count - 1] }
 }
 
-// The smallest windows, each side of where a style sheet changes, and others that are drawn.
+// The smallest windows, each side of where the layout changes, and others that are drawn.
 fn windows_to_try(seed: Int) -> List<(Int, Int)> {
   var rng = random.new(seed), windows = List<(Int, Int)>()
   for width in [360, 559, 560, 820, 821, 1920] {
@@ -172,12 +176,12 @@ test "any window from 360x550 shows the game in any village, with plots of 24 pi
     (Scene.hint, 7),
     (Scene.notices, 4),
   )
-  phone = open_phone(1280, 720)
-  tab = phone.tab
+  viewport = open_viewport(1280, 720)
+  tab = viewport.tab
   set_up(tab, scene, with_stamps(stamps))
   expect tab.count(css(".stamps button")) == stamps
   for (width, height) in windows_to_try(Int(scene) * 100 + stamps) {
-    expect_in_sight_in(phone, [(width, height)])
+    expect_in_sight_in(viewport, [(width, height)])
     first_plot = tab.bounding_box(plot("A1"))
     expect first_plot.width >= 24.0 and first_plot.height >= 24.0
     expect tab.bounding_box(css(".commission")).height >= 48.0
@@ -218,26 +222,27 @@ fn set_up(tab: BrowserTab, scene: Scene, stocked: Design) {
 
 test "five stamps leave room for a received village's brief on a laptop" {
   set_time_limit(120s)
-  phone = open_phone(1366, 657)
+  viewport = open_viewport(1366, 657)
   five = Sketch { ..last_orders(), stock: [:stable, :lane, :arcade, :plane, :bridge] }
-  phone.tab.visit("/#{link_titled("Last orders", design: five)}")
-  expect phone.tab.has_text(css(".commission > p"), "it can pay to wait")
-  expect is_brief_showing(phone, ".commission > p")
+  viewport.tab.visit("/#{link_titled("Last orders", design: five)}")
+  expect viewport.tab.has_text(css(".commission > p"), "it can pay to wait")
+  expect is_brief_showing(viewport, ".commission > p")
 }
 
 test "a laptop shows what the game is, and every stamp, however many stamps there are" {
   set_time_limit(300s)
   (title, width, height) = each(("Last orders", 1366, 657), ("W".repeat(40), 1280, 720))
-  phone = open_phone(width, height)
+  viewport = open_viewport(width, height)
   for count in 1..=20 {
-    phone.tab.visit("/#{link_titled(title, design: with_stamps(count))}")
-    expect phone.tab.count(css(".stamps button")) == count
-    expect is_brief_showing(phone, ".commission h2") and is_brief_showing(phone, ".commission > p")
-    expect_all_in_sight(phone)
+    viewport.tab.visit("/#{link_titled(title, design: with_stamps(count))}")
+    expect viewport.tab.count(css(".stamps button")) == count
+    expect is_brief_showing(viewport, ".commission h2")
+      and is_brief_showing(viewport, ".commission > p")
+    expect_all_in_sight(viewport)
 
     // The first is the chosen one, which is tilted.
-    stamps = phone.tab.bounding_boxes(css(".stamps button"))
-    desk = phone.tab.bounding_box(css(".desk"))
+    stamps = viewport.tab.bounding_boxes(css(".stamps button"))
+    desk = viewport.tab.bounding_box(css(".desk"))
     expect stamps[1..].all(stamp => is_inside(stamp, desk))
   }
 }
@@ -245,7 +250,7 @@ test "a laptop shows what the game is, and every stamp, however many stamps ther
 test "each layout has its own height of envelope, and on a laptop a crowded village's is smaller" {
   set_time_limit(120s)
   is_crowded = each(false, true)
-  tab = open_phone(1280, 900).tab
+  tab = open_viewport(1280, 900).tab
   if is_crowded { open_village(tab, "Open country") }
   for (width, height, expected) in [
     (1280, 900, 216),

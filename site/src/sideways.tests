@@ -1,52 +1,19 @@
 // Tests of a phone on its side.
 import json
-import test_tabs { BoundingBox, BrowserTab, becomes_true, css, open_blank_tab }
+import test_tabs { becomes_true, css }
 import ./app
 import ./grid { address }
 import ./levels
 import ./testing/page_steps { click_times, open_village, plot, post, promised, save_key }
 import ./testing/saved_steps { largest, longest_title }
 import ./testing/solutions
+import ./testing/viewports { Viewport, open_viewport }
 
 with test_tabs
 
-pub data Phone { tab: BrowserTab, width: Int, height: Int }
-
-pub fn open_phone(width: Int, height: Int) -> Phone {
-  tab = open_blank_tab()
-  tab.add_touch_screen()
-  tab.resize(width, height)
-  tab.visit("/")
-  tab.click("Mute")
-  Phone { tab, width, height }
-}
-
-pub fn is_inside(inner: BoundingBox, outer: BoundingBox) -> Bool {
-  inner.x >= outer.x
-    and inner.y >= outer.y
-    and inner.x + inner.width <= outer.x + outer.width
-    and inner.y + inner.height <= outer.y + outer.height
-}
-
-// Each match is wholly on the screen, and clear of the others.
-pub fn Phone.expect_on_screen(self, selector: Str) {
-  screen = BoundingBox { x: 0.0, y: 0.0, width: F64(@width), height: F64(@height) }
-  parts = @tab.bounding_boxes(css(selector))
-  for part in parts {
-    expect is_inside(part, screen) and parts.count(other => other.overlaps(part)) == 1
-  }
-}
-
-pub fn Phone.expect_game_in_sight(self) {
-  @expect_on_screen(".tools, .board, .envelope, .controls button")
-  expect @tab.is_visible("Wait") and @tab.is_visible("Post it") and @tab.is_visible(css(".note"))
-  envelope = @tab.bounding_box(css(".envelope"))
-  expect @tab.bounding_boxes(css(".envelope p")).all(line => is_inside(line, envelope))
-}
-
 test "on its side, a phone shows the map and the envelope while Wait is pressed" {
   set_time_limit(120s)
-  phone = open_phone(844, 390)
+  phone = open_viewport(844, 390)
   tab = phone.tab
   phone.expect_game_in_sight()
   expect promised(tab) == ["RIDGE"] and tab.is_visible("To the builder at F3, 6 steps away")
@@ -57,9 +24,9 @@ test "on its side, a phone shows the map and the envelope while Wait is pressed"
   expect promised(tab) == ["BRIDGE"] and (bridge.x, bridge.y) == (ridge.x, ridge.y)
 }
 
-fn each_phone() -> Phone {
+fn each_phone() -> Viewport {
   (width, height) = each((844, 390), (667, 375))
-  open_phone(width, height)
+  open_viewport(width, height)
 }
 
 test "every village can be played through on a phone's side, with the game always in sight" {
@@ -136,7 +103,7 @@ test "the largest village's link fits 2,000 characters, and it's played with the
   sent = page_steps.copy_link(maker) else panic("it has a link")
   expect (maker.copied() else "").size <= 2000
 
-  phone = open_phone(667, 375)
+  phone = open_viewport(667, 375)
   tab = phone.tab
   tab.visit(sent)
   expect tab.texts(css(".commission h2")) == [longest_title]
