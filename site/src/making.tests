@@ -1,3 +1,4 @@
+// Tests of what each of the workshop's controls does, and what it refuses.
 import test_tabs { css, open_tab, role }
 import ./testing/page_steps {
   built, make_last_orders, make_two_ways, make_village, open_tray, open_village, open_with_save,

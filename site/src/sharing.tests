@@ -1,3 +1,4 @@
+// Tests of copying and opening links on the page. link.tests has what a link's text holds.
 import json
 import test_tabs { css, open_blank_tab, open_tab, wait }
 import ./design

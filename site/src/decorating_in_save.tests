@@ -1,4 +1,4 @@
-// Tests of what decorating does to a save.
+// Tests of what decorating does to a save, without the page.
 import random
 import ./design { Design, Patch }
 import ./grid { address, plot_at, plot_count }

@@ -1,4 +1,4 @@
-// Tests of the villages that a save keeps.
+// Tests of making, editing and deleting villages in a save, without the page.
 import json
 import ./design
 import ./grid { plot_at }
