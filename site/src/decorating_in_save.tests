@@ -95,7 +95,7 @@ test "painting unasked never costs a copy of one of the ten its letters, seal or
   }
 
   opened = link.read(link.code_for(own(pretty)) else panic("the link was lost"))
-  expect opened.design == own(pretty).design and opened.level("").par == original.par
+  expect opened.design == own(pretty).design and opened.puzzle().par == original.par
   expect pretty.seal(pretty.level()) == :gold
 
   // The two games differ only in the plots that were painted, however far back Undo goes.
@@ -115,7 +115,7 @@ test "painting unasked never costs a copy of one of the ten its letters, seal or
 
 // Whether a new player can post just these letters in the design, and whether that finishes it.
 fn trial(start: Design, letters: [Letter]) -> (Bool, Bool) {
-  level = (Village { title: "Trial", design: start }).level("")
+  level = (Village { title: "Trial", design: start }).puzzle()
   var game = level.start()
   for letter in letters {
     game.wait(letter.waits)
@@ -153,7 +153,7 @@ test "scenery is refused just if it would cost a letter, or every finish that ea
     expect after.journal(after.level()).letters == letters
     expect after.seal(after.level()) == progress.seal(progress.level())
     gold_seal = link.code_for(own(after)).map(code => link.read(code).solution.size)
-    expect gold_seal == was.level("").par
+    expect gold_seal == was.puzzle().par
     if has_best { expect own(after).solution == was.solution }
   }
 }

@@ -24,7 +24,7 @@ test "a link that was sent goes on opening as the same village" {
   expect code_of(progress) == link_in_two
   village = read(link_in_two)
   expect village.title == "Last orders" and village.design == last_orders() and village.is_received
-  expect village.level("").par == 2
+  expect village.puzzle().par == 2
 }
 
 test "each word, patch and wind has the number that it has in links that were sent" {
@@ -69,7 +69,7 @@ test "any village that's finished opens from its link just as it was made" (
   var progress = made(title, finished)
   send(edit progress, waits, :arcade, address(spot))
   opened = read(code_of(progress))
-  expect opened.title == title and opened.design == finished and opened.level("").par == 1
+  expect opened.title == title and opened.design == finished and opened.puzzle().par == 1
 }
 
 test "the largest village's code leaves 180 characters for the page's address" {
@@ -77,7 +77,7 @@ test "the largest village's code leaves 180 characters for the page's address" {
   progress = largest(30)
   code = code_of(progress)
   expect code.size == 1817 and read(code).design == own(progress).design
-  expect read(code).title == saved_steps.longest_title and read(code).level("").par == 30
+  expect read(code).title == saved_steps.longest_title and read(code).puzzle().par == 30
 }
 
 test "a village that took 31 letters has no link, and one that's written for it is refused" {
@@ -153,7 +153,7 @@ test "however a link is rewritten, a village that opens can be played to its gol
   }
 
   game = progress.game(progress.level())
-  expect village.level("").is_finished(game.land) and game.letters_sent == village.level("").par
+  expect village.puzzle().is_finished(game.land) and game.letters_sent == village.puzzle().par
 }
 
 // The README's list, by Unicode's own tables.

@@ -76,9 +76,12 @@ pub fn Village.level(self, id: Str) -> Level {
   }
 }
 
+// The village as a level to try letters on. No progress is filed for a trial, so it needs no id.
+pub fn Village.puzzle(self) -> Level { @level("") }
+
 // A solution has no whole laps of waiting, so that it's short however long the maker waited.
 pub fn Village.is_solved(self) -> Bool {
-  @solution.all(letter => letter.waits < columns) and is_solution(@level(""), @solution)
+  @solution.all(letter => letter.waits < columns) and is_solution(@puzzle(), @solution)
 }
 
 // Keeps a finish if it's the maker's shortest. The letters are tried on this very design, so ones
@@ -99,7 +102,7 @@ pub fn Village.finish_without(self, plot: Plot, letters: [Letter]) -> List<Lette
   if not posts_to(@solution, plot) { return @solution }
   if posts_to(letters, plot) or letters.size != @solution.size { return none }
   other = without_laps(letters)
-  if @is_solved() and is_solution(@level(""), other) { other } else { none }
+  if @is_solved() and is_solution(@puzzle(), other) { other } else { none }
 }
 
 // Play changes nothing but the solution of a maker's own village, and only for a shorter one.
@@ -122,4 +125,5 @@ pub proof fn decorating_keeps_the_puzzle(
   require design.decorated_plot(was.design, change) == plot and now.design != was.design
   require design.edited(was.design, change, album) returns next and next == now.design
   claim is_same_puzzle(was.level(id), plot, now.level(id))
+  claim is_same_puzzle(was.puzzle(), plot, now.puzzle())
 }

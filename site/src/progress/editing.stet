@@ -81,7 +81,7 @@ spec fn is_needed(progress: Progress, village: Village, plot: Plot) -> Bool {
 spec fn is_as_good(village: Village, letters: [Letter]) -> Bool {
   village.is_solved()
     and letters.size == village.solution.size
-    and solves(village.level(""), without_laps(letters))
+    and solves(village.puzzle(), without_laps(letters))
 }
 
 // The maker's village has the new scenery, and every journal and result is the same. So is its

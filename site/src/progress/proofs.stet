@@ -56,13 +56,12 @@ pub proof fn nothing_is_lost_unasked(before: Progress, seen: Progress, change: E
       and design.decorated_plot(was.design, change) is some(plot) {
     (first, second) = (was.level(id), now.level(id))
     village.decorating_keeps_the_puzzle(was, change, before.album(), plot, now, id)
-    village.decorating_keeps_the_puzzle(was, change, before.album(), plot, now, "")
     journal.scenery_changes_no_replay(before.journal(first), first, plot, second)
     journal.scenery_changes_no_replay(
       Journal { letters: now.solution },
-      was.level(""),
+      was.puzzle(),
       plot,
-      now.level(""),
+      now.puzzle(),
     )
   }
 }
@@ -84,7 +83,7 @@ spec fn keeps_letters(before: Progress, first: Level, after: Progress, second: L
 spec fn keeps_link(was: Village, now: Village) -> Bool {
   finish = Journal { letters: now.solution }
   now.solution.size == was.solution.size
-    and if finish.replay(was.level("")) returns _ and finish.replay(now.level("")) returns _ {
+    and if finish.replay(was.puzzle()) returns _ and finish.replay(now.puzzle()) returns _ {
       link.is_fit_to_send(now) == link.is_fit_to_send(was)
     }
 }
