@@ -50,8 +50,6 @@ pub table Fault       | reason: Str {
   wish_on_scenery     | "A blueprint can't share a plot with scenery."
   wish_already_built  | "A blueprint can't share a plot with the very tile that it asks for."
   not_in_album        | "A blueprint has to be for a word in your album."
-  in_best_finish      | "Your best finish builds on that plot, and your seal depends on it."
-  built_on            | "One of your letters has built on that plot. Undo that letter first."
 }
 
 // The first rule that the sketch breaks.

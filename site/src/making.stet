@@ -1,11 +1,11 @@
 // The state of the workshop, where a player makes a village, and what its controls do.
 import widgets/dialog
 import widgets/toasts
-import ./design { Design, Edit, Patch }
+import ./design { Design, Edit, Fault, Patch }
 import ./grid { Plot }
 import ./level { Wish }
 import ./play
-import ./progress { Progress, Revision }
+import ./progress { PlotNeeded, Progress, Revision }
 import ./save
 import ./village { Village }
 import ./weather { Shower }
@@ -115,8 +115,12 @@ pub action revise(change: Edit) {
 
 fn try_revision(seen: Progress, change: Edit, may_clear: Bool = false) -> Revision {
   @refusal = none
-  outcome = save.change(saved => saved.revise_as_seen(seen, change, may_clear)) catch fault {
-    @refusal = fault.reason
+  outcome = save.change(saved => saved.revise_as_seen(seen, change, may_clear)) catch failure {
+    @refusal = match failure {
+      Fault(fault) => fault.reason
+      PlotNeeded(need) => need.reason
+    }
+
     return :unchanged
   }
 

@@ -6,7 +6,7 @@ import ./design { Design, Edit, Fault }
 import ./game { Game, is_delivered }
 import ./grid { Plot }
 import ./journal {
-  Change, Journal, Letter, Pause, is_added, is_changed, posts_to, solves, without_laps,
+  Change, Journal, Letter, Pause, is_added, is_changed, is_solution, posts_to, solves, without_laps,
 }
 import ./level { Level }
 import ./levels
@@ -14,8 +14,8 @@ import ./link
 import ./village { TitleFault, Village, is_same_or_bettered, title_fault }
 import ./words { Word }
 
-part progress/playing, progress/keeping, progress/waiting_links, progress/drafts, progress/editing
-part progress/proofs
+part progress/playing, progress/keeping, progress/waiting_links, progress/drafts
+part progress/editing, progress/decorating, progress/clearing, progress/proofs
 
 // The fields that the claims are about are private, so the page can't go round the functions here.
 pub type Progress {

@@ -2,7 +2,7 @@
 import unicode
 import ./design { Design, Edit }
 import ./grid { Plot, columns }
-import ./journal { Letter, is_solution, posts_to, without_laps }
+import ./journal { Letter, is_solution, without_laps }
 import ./level { Level, is_same_puzzle }
 import ./words { Word }
 
@@ -94,15 +94,6 @@ pub fn Village.record(edit self, letters: [Letter]) {
   if @is_received or (@is_solved() and @solution.size <= letters.size) { return }
   bettered = Village { ..self, solution: without_laps(letters) }
   if bettered.is_solved() { self = bettered }
-}
-
-// A best finish that sends nothing to the plot. It's the recorded one if that will do, and
-// otherwise `letters`, if they finish the village in as few.
-pub fn Village.finish_without(self, plot: Plot, letters: [Letter]) -> List<Letter>? {
-  if not posts_to(@solution, plot) { return @solution }
-  if posts_to(letters, plot) or letters.size != @solution.size { return none }
-  other = without_laps(letters)
-  if @is_solved() and is_solution(@puzzle(), other) { other } else { none }
 }
 
 // Play changes nothing but the solution of a maker's own village, and only for a shorter one.
