@@ -77,13 +77,7 @@ pub fn ask_to_delete(id: Str, village: Village) {
 pub fn retitle(title: Str) {
   id = copy play.shown.level_id
   @refusal = none
-  save.change(saved => {
-    // A village may be in the workshop only for want of a title, and mustn't leave as it's typed.
-    if saved.level_id == id and saved.draft() is not none { saved.go_to(id, true) }
-    saved.retitle(id, title)
-  }) catch fault {
-    @refusal = fault.reason
-  }
+  save.change(saved => saved.retitle(id, title)) catch fault { @refusal = fault.reason }
 }
 
 pub fn press(plot: Plot) {

@@ -25,6 +25,7 @@ pub type Progress {
   accidents: List<Word> = [],
   pub readonly kept: Map<Text, Village> = Map(),
   last_kept_number: Int = 0,
+  // Whether the maker is to stay in the workshop. Ask `draft` whether they're in it.
   is_editing: Bool = false,
   pub readonly taken_in: List<Text> = [],
 }
