@@ -48,8 +48,8 @@ pub spec fn is_fit_to_send(village: Village) -> Bool {
 pub fn flaw(village: Village) -> Flaw? {
   claim (result is none) == is_fit_to_send(village)
 
-  if title_fault(village.title) is not none or not village.has_title() { return :over_limits }
-  if not village.is_playable() or village.solution.size > max_letters { return :over_limits }
+  if title_fault(village.title) is not none { return :over_limits }
+  if not village.missing().is_empty() or village.solution.size > max_letters { return :over_limits }
   if village.solution.is_empty() or not village.is_solved() { return :unfinished }
   none
 }

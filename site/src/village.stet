@@ -45,9 +45,28 @@ fn is_blank(character: Char) -> Bool {
     or character is '\u{2800}' | '\u{FFF9}'..='\u{FFFC}' | '\u{13430}'..='\u{1343F}'
 }
 
+// What a village has to have before it's played or sent.
+pub table Essential | phrase: Str {
+  title             | "a title"
+  stamp             | "a stamp"
+  blueprint         | "a blueprint"
+}
+
+pub fn Village.missing(self) -> List<Essential> {
+  Essential.all.filter(essential => match essential {
+    :title => not @has_title()
+    :stamp => @design.stock.is_empty()
+    :blueprint => @design.wishes.is_empty()
+  })
+}
+
 // An earlier release let a village be received with a blank title, which its player can't change.
+// So that alone is excused, and only for playing.
 pub fn Village.is_playable(self) -> Bool {
-  (@has_title() or @is_received) and not @design.stock.is_empty() and not @design.wishes.is_empty()
+  claim result
+    == ((@has_title() or @is_received) and @design.stock.size > 0 and @design.wishes.size > 0)
+
+  @missing().all(essential => essential == :title and @is_received)
 }
 
 // Whoever opens a link may never have seen the game.

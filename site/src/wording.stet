@@ -64,12 +64,9 @@ pub fn standing(village: Village) -> Text {
   }
 }
 
-// Why the village can't be played, if it can't.
+// Why a maker's village can't be played, if it can't.
 pub fn lack(village: Village) -> Text? {
-  var missing = List<Text>()
-  if not village.has_title() { missing.push("a title") }
-  if village.design.stock.is_empty() { missing.push("a stamp") }
-  if village.design.wishes.is_empty() { missing.push("a blueprint") }
+  var missing = village.missing().map(essential => essential.phrase)
   last = try missing.pop()
   all = if missing.is_empty() { last } else { "{missing.join(", ")} and {last}" }
   "It needs {all} before it can be played."
