@@ -19,8 +19,8 @@ import ./making
 import ./map/board { Board, DraftBoard }
 import ./play
 import ./progress { Progress }
+import ./receiving
 import ./save
-import ./sharing
 import ./sound
 import ./workshop/heading { Heading }
 import ./workshop/trays { Trays }
@@ -46,7 +46,7 @@ var open_folder: Folder? = none
 task follow_links {
   restart on router.fragment()
 
-  if sharing.open_link() { @open_folder = none }
+  if receiving.open_link() { @open_folder = none }
 }
 
 view Page() {

@@ -4,6 +4,7 @@ import widgets/toasts
 import ./design { Design, Edit, Fault, Patch }
 import ./grid { Plot }
 import ./level { Wish }
+import ./notices
 import ./play
 import ./progress { PlotNeeded, Progress, Revision }
 import ./save
@@ -45,15 +46,8 @@ pub fn choose_blueprint(next: Word) { @blueprint = next }
 // Returns false if there's no room for another village.
 pub fn make(title: Str, start: Design) -> Bool {
   is_made = save.change(saved => saved.make(title, start))
-  if is_made { play.arrive() } else { tell(wording.no_room) }
+  if is_made { play.leave_village() } else { notices.tell(wording.no_room) }
   is_made
-}
-
-// A refusal outside the workshop stays until it's dismissed, or another takes its place.
-pub action tell(reason: Text) {
-  restart if running
-
-  _ = await toasts.show_with_button(reason, "OK", kind: :warning, duration: 0s)
 }
 
 pub fn ask_to_delete(id: Str, village: Village) {
@@ -70,7 +64,7 @@ pub fn ask_to_delete(id: Str, village: Village) {
   if not save.change(saved => saved.delete_as_seen(seen, id)) {
     toasts.show(wording.caught_up)
   } else if id == seen.level_id {
-    play.arrive()
+    play.leave_village()
   }
 }
 

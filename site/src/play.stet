@@ -76,8 +76,8 @@ pub fn open(level_id: Str, is_editing: Bool = false) {
   clear_desk()
 }
 
-// Leaves the last village behind, once the save has gone on to a new one.
-pub fn arrive() {
+// Ends any walk and clears the desk, once the save has gone on to another village.
+pub fn leave_village() {
   skip_trip()
   clear_desk()
 }

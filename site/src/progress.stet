@@ -24,9 +24,13 @@ pub type Progress {
   fewest_letters: Map<Text, Int> = Map(),
   accidents: List<Word> = [],
   pub readonly kept: Map<Text, Village> = Map(),
+  // The number in the latest kept village's id, as in "kept-3".
   last_kept_number: Int = 0,
   // Whether the maker is to stay in the workshop. Ask `draft` whether they're in it.
   is_editing: Bool = false,
+  // The ids of the waiting links whose villages have been received. An id stays while its link is
+  // still in the inbox, so that it isn't received again after the player has moved on or deleted
+  // it.
   pub readonly taken_in: List<Text> = [],
 }
 

@@ -2,7 +2,7 @@
 import storage
 import widgets/toasts
 import ./inbox
-import ./progress { Arrival, Progress }
+import ./progress { Progress, WaitingLink }
 
 const key = "rain-on-the-plans"
 
@@ -10,28 +10,29 @@ live slot = storage.slot(key, Progress())
 live other_tabs = storage.watch(key, on.outside_change: catch_up())
 
 // A link's village shows as soon as it's in the inbox, and the next move writes it to the save.
-pub live progress = with_arrivals(@slot.value, inbox.arrivals)
-pub live is_new = @slot.found is none and inbox.arrivals.is_empty()
+pub live progress = with_links(@slot.value, inbox.links)
+pub live is_new = @slot.found is none and inbox.links.is_empty()
 
 // The unreadable text that the player has been told of, for as long as it's the save.
 var told_of: Text? = none
 
 task check_on_opening { catch_up() }
 
-fn with_arrivals(take saved: Progress, arrivals: [Arrival]) -> Progress {
-  saved.take_in(arrivals)
+fn with_links(take saved: Progress, links: [WaitingLink]) -> Progress {
+  saved.take_in(links)
   saved
 }
 
+// Makes a move, and saves the waiting links with it, as step 5 in receiving.stet tells.
 pub fn change<R: Owned, E>(make_change: pure fn(edit Progress) -> R fails E) -> R fails E {
   // A tab that was frozen may not have heard what it's about to replace.
   catch_up()
 
   // The slot copies the text to this key before it replaces it, but only if the key is free.
   if @slot.is_unreadable { _ = Storage.set(:local, "{key}.unread", none) }
-  arrivals = copy inbox.arrivals
+  links = copy inbox.links
   outcome = @slot.change(saved => {
-    saved.take_in(arrivals)
+    saved.take_in(links)
     make_change(edit saved)
   })
 

@@ -1,10 +1,7 @@
-// Copying a village's link, and opening one.
+// Copying a village's link. receiving.stet tells what becomes of it when it's opened.
 import browser
-import router
 import widgets/toasts
-import ./inbox
 import ./link
-import ./making
 import ./play
 import ./save
 import ./wording
@@ -34,45 +31,5 @@ pub action copy_link() {
     toasts.show("Link copied, with a gold seal for {village.solution.size}.", kind: :success)
   } else {
     @uncopied = address
-  }
-}
-
-// Opens the link in the page's address, if there is one. Returns whether its village now shows.
-pub fn open_link() -> Bool {
-  // A tab that's loading has an old copy of the save, and would write that over other tabs' work.
-  claim never uses save.change
-
-  code = router.fragment()
-  if code.is_empty() { return false }
-
-  // Otherwise a reload would open it again, wherever the player had gone since.
-  router.replace("/")
-  village = link.read(code) catch flaw {
-    making.tell(wording.link_refusal(flaw))
-    return false
-  }
-
-  var trial = save.latest()
-  if not trial.receive(village) {
-    making.tell(wording.no_room_for_link)
-    return false
-  }
-
-  if not inbox.add(code, village) { making.tell(wording.link_not_saved) }
-  play.arrive()
-  true
-}
-
-// A link that found room may turn out to have lost it to another tab, at the same moment.
-live crowded_out = inbox.arrivals
-  .map(arrival => copy arrival.id)
-  .filter(id => inbox.opened_here.has(id) and not save.progress.taken_in.has(id))
-
-task refuse_crowded_out {
-  restart on @crowded_out
-
-  for id in copy @crowded_out {
-    inbox.remove(id)
-    making.tell(wording.no_room_for_link)
   }
 }
