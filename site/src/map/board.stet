@@ -6,6 +6,7 @@ import ../grid { Plot, Side, address, beside, plot_count }
 import ../land { Land }
 import ../play
 import ../route
+import ../words { Word }
 import ./forecast { Forecast, Trail, TrailOverClouds }
 import ./landscape { Ground, Tiles, view_box }
 import ./plans { Plans }
@@ -41,13 +42,13 @@ pub view Board() {
     </svg>
     <div class="plots" role="group" aria-label="Plots">
       for plot in 0..plot_count {
-        <PlotButton land={@land} plot={plot} is_in_reach={@routes[plot] is not none}/>
+        <PlotToAddress land={@land} plot={plot} is_in_reach={@routes[plot] is not none}/>
       }
     </div>
   </div>
 }
 
-view PlotButton(land: Land, plot: Plot, is_in_reach: Bool) {
+view PlotToAddress(land: Land, plot: Plot, is_in_reach: Bool) {
   live is_vacant = land.tile(plot) is none and play.level.wish_at(plot) is none
   live is_pegged = is_in_reach
     and @is_vacant
@@ -55,36 +56,22 @@ view PlotButton(land: Land, plot: Plot, is_in_reach: Bool) {
     and not play.is_busy
     and not play.is_finished
 
-  <button
-    class="plain"
-    id="plot-{address(plot)}"
-    aria-label="{address(plot)}, {contents(land, plot)}"
+  <PlotButton
+    land={land}
+    plot={plot}
+    is_tab_stop={plot == (play.address else land.post_office)}
     aria-pressed={play.address == plot}
     class.pegged={@is_pegged}
     class.refused={play.address == plot and play.preview is some(:refused(_))}
-    tabindex={if plot == (play.address else land.post_office) { 0 } else { -1 }}
     on.click={play.aim(plot)}
-    on.keydown.up.prevent={step(plot, :north)}
-    on.keydown.right.prevent={step(plot, :east)}
-    on.keydown.down.prevent={step(plot, :south)}
-    on.keydown.left.prevent={step(plot, :west)}
-  ></button>
-}
-
-fn step(from: Plot, side: Side) {
-  next = beside(from, side) else return
-  play.aim(next)
-  Window.focus("plot-{address(next)}")
+    on.step={play.aim(value)}
+  />
 }
 
 // The map in the workshop. Here the arrow keys only move, since a press changes the plot.
 pub view DraftBoard(design: Design, on.press: Plot) {
   var cursor = design.post_office
   live land = design.land()
-
-  fn move(from: Plot, side: Side) {
-    if beside(from, side) is some(next) { Window.focus("plot-{address(next)}") }
-  }
 
   <div class="board">
     <svg class="landscape" viewBox={view_box} aria-hidden="true">
@@ -98,24 +85,49 @@ pub view DraftBoard(design: Design, on.press: Plot) {
     </svg>
     <div class="plots" role="group" aria-label="Plots">
       for plot in 0..plot_count {
-        wish = design.wishes.first_where(wish => wish.plot == plot)
-        plan = wish.map(found => ", blueprint for {found.word.name}") else ""
-        <button
-          class="plain"
-          id="plot-{address(plot)}"
-          aria-label="{address(plot)}, {contents(@land, plot)}{plan}"
-          tabindex={if plot == @cursor { 0 } else { -1 }}
+        <PlotButton
+          land={@land}
+          plot={plot}
+          blueprint={design.wishes.first_where(wish => wish.plot == plot)?.word}
+          is_tab_stop={plot == @cursor}
           on.focus={@cursor = plot}
           on.click={on.press(plot)}
-          on.keydown.up.prevent={move(plot, :north)}
-          on.keydown.right.prevent={move(plot, :east)}
-          on.keydown.down.prevent={move(plot, :south)}
-          on.keydown.left.prevent={move(plot, :west)}
-        ></button>
+        />
       }
     </div>
   </div>
 }
+
+// Tab stops at one plot of the map. An arrow key moves the focus to the next, and tells `on.step`.
+view PlotButton(
+  land: Land,
+  plot: Plot,
+  blueprint: Word? = none,
+  is_tab_stop: Bool,
+  on.step: Plot,
+  ...button,
+) {
+  fn step(side: Side) {
+    next = beside(plot, side) else return
+    on.step(next)
+    Window.focus(plot_id(next))
+  }
+
+  plan = blueprint.map(word => ", blueprint for {word.name}") else ""
+  <button
+    class="plain"
+    id={plot_id(plot)}
+    aria-label="{address(plot)}, {contents(land, plot)}{plan}"
+    tabindex={if is_tab_stop { 0 } else { -1 }}
+    on.keydown.up.prevent={step(:north)}
+    on.keydown.right.prevent={step(:east)}
+    on.keydown.down.prevent={step(:south)}
+    on.keydown.left.prevent={step(:west)}
+    ...
+  ></button>
+}
+
+fn plot_id(plot: Plot) -> HtmlName { "plot-{address(plot)}" }
 
 fn contents(land: Land, plot: Plot) -> Str {
   if plot == land.post_office { return "post office" }
