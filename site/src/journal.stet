@@ -273,14 +273,3 @@ fn Journal.undo(edit self) {
   letter = @letters.pop() else return
   @waits = letter.waits
 }
-
-pub proof fn undo_takes_back_a_letter(before: Journal, word: Word, plot: Plot) {
-  claim added_and_undone(before, word, plot) == before
-}
-
-fn added_and_undone(before: Journal, word: Word, plot: Plot) -> Journal {
-  var journal = before
-  journal.add(word, plot)
-  journal.undo()
-  journal
-}

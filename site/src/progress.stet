@@ -29,8 +29,7 @@ pub type Progress {
   // Whether the maker is to stay in the workshop. Ask `draft` whether they're in it.
   is_editing: Bool = false,
   // The ids of the waiting links whose villages have been received. An id stays while its link is
-  // still in the inbox, so that it isn't received again after the player has moved on or deleted
-  // it.
+  // in the inbox, so that it isn't received again after the player has moved on or deleted it.
   pub readonly taken_in: List<Text> = [],
 }
 
