@@ -12,6 +12,7 @@
   --blueprint: #2b5a96;
   --west-rain: #2f66ad;
   --east-rain: #7d45a8;
+  --behind-picture: #d7e7b2;
   --lift: 0 1px 2px #5b432426, 0 6px 16px -6px #5b43244d;
   --font-heading: "Iowan Old Style", "Palatino Linotype", Palatino, Georgia, "Liberation Serif", serif;
   --font-typed: "Courier Prime", "Courier New", "Liberation Mono", monospace;

@@ -72,7 +72,7 @@ view Page() {
         <div class="desk"><Trays design={village.design}/></div>
       </main>
     } else {
-      <main class="game" class.crowded={play.level.stock.size > 7}>
+      <main class="game" class.crowded={stamps.is_crowded}>
         <div class="map"><Board/></div>
         <div class="brief"><Commission/></div>
         <div class="desk">

@@ -23,7 +23,7 @@ p { margin: 0 }
 .from-east { --rain: var(--east-rain) }
 
 .outcome { display: flex; align-items: center; gap: 12px; padding-top: 6px }
-.outcome :global(.picture) { flex: none; width: 80px; border-radius: 10px; background: #d7e7b2 }
+.outcome :global(.picture) { flex: none; width: 80px; border-radius: 10px; background: var(--behind-picture) }
 .arrives strong { font: 700 22px var(--font-typed) }
 
 .verdict { font-size: 14px; font-weight: 600; color: var(--blueprint) }

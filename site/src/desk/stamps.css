@@ -19,7 +19,7 @@ button {
 }
 
 button::after { content: ""; position: absolute; inset: -3px; border: 5px dotted var(--desk) }
-button :global(.picture) { width: 100%; background: #d7e7b2 }
+button :global(.picture) { width: 100%; background: var(--behind-picture) }
 button:hover { translate: 0 -2px }
 button[aria-pressed=true] { background: var(--post-red); color: #fff; rotate: -3deg }
 

@@ -2,9 +2,21 @@
 import ../art/tile { Picture }
 import ../play
 
+// How many fit across the desk, at the sizes in stamps.css.
+const large_in_a_row = 4
+const small_in_a_row = 7
+
+// Even small stamps take several rows, so the rest of the desk may have to make room.
+pub live is_crowded = play.level.stock.size > small_in_a_row
+
 pub view Stamps() {
-  // Only four large stamps fit in a row, and a second row of them would squeeze the brief.
-  <div class="stamps" class.many={play.level.stock.size > 4} role="group" aria-label="Words">
+  // A second row of large stamps would squeeze the brief.
+  <div
+    class="stamps"
+    class.many={play.level.stock.size > large_in_a_row}
+    role="group"
+    aria-label="Words"
+  >
     for word in play.level.stock {
       <button
         class="plain"

@@ -19,7 +19,7 @@ li { display: flex; align-items: center; gap: 3px; margin: 0 }
 
 /* The longest family is four words across, and has to fit a phone. */
 .entry { display: grid; width: min(62px, 25cqw - 18px); justify-items: center; gap: 2px; min-width: 0; padding: 3px; border-radius: 6px; font: 700 12.5px/1.2 var(--font-typed) }
-.entry :global(.picture) { width: 100%; border-radius: 4px; background: #d7e7b2 }
+.entry :global(.picture) { width: 100%; border-radius: 4px; background: var(--behind-picture) }
 .accident :global(.picture) { background: #cfe3f5 }
 .unknown { color: var(--faded-ink) }
 .unknown :global(.picture) { background: #ece6d9 }

@@ -4,7 +4,7 @@ h3 { margin: 0; font: 700 20px var(--font-heading) }
 p { margin: 0; font: 16.5px/1.35 var(--font-heading) }
 
 .example { display: flex; align-items: center; gap: 10px }
-.example :global(.picture) { flex: none; width: 64px; border-radius: 8px; background: #d7e7b2 }
+.example :global(.picture) { flex: none; width: 64px; border-radius: 8px; background: var(--behind-picture) }
 .example b { display: block; font-family: var(--font-typed) }
 .from-west b { color: var(--west-rain) }
 .from-east b { color: var(--east-rain) }

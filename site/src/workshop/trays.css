@@ -27,7 +27,7 @@
 .choice.chosen { background: var(--post-red); color: #fff }
 .choice input { position: absolute; inset: 0; width: 100%; height: 100%; margin: 0; opacity: 0; cursor: pointer }
 .choice:has(:focus-visible) { outline: 3px solid var(--ink) }
-.choice :global(.picture) { width: 40px; height: 40px; border-radius: 3px; background: #d7e7b2 }
+.choice :global(.picture) { width: 40px; height: 40px; border-radius: 3px; background: var(--behind-picture) }
 .choice .picture.river { background: #8fcbdd }
 
 ul { margin: 0; padding: 3px; list-style: none }
