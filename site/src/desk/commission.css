@@ -45,27 +45,3 @@ details p { margin: 6px 0 2px; scroll-margin: 2px; padding: 6px 10px; border-rad
 }
 
 @keyframes press { from { opacity: 0; scale: 2.4; rotate: -25deg } }
-
-@media (max-width: 820px) {
-  h2 { font-size: 18px }
-  .commission { gap: 5px }
-  .commission > p { font-size: 15px }
-}
-
-@media (min-width: 821px) and (min-height: 550px) and (max-height: 880px) {
-  :global(.crowded) .commission { gap: 5px }
-  :global(.crowded) .commission h2 { font-size: 18px }
-  :global(.crowded) .commission > p { font-size: 15px }
-}
-
-@media (max-width: 820px) and (max-height: 820px), (min-width: 560px) and (max-width: 960px) and (max-height: 450px) {
-  h2 { font-size: 17px }
-  .commission { gap: 4px }
-  .commission > p { font-size: 14px; line-height: 1.2 }
-
-  .thanks { gap: 6px; padding: 10px }
-  .thanks h2 { font-size: 22px }
-  .thanks p { font-size: 15px }
-  .thanks .row { margin: 0; --gap: 6px }
-  .thanks :global(.wax-seal) { width: 52px }
-}

@@ -26,23 +26,3 @@ button[aria-pressed=true] { background: var(--post-red); color: #fff; rotate: -3
 .many button { width: calc((100% - 30px) / 7); padding: 4px 2px 3px; font-size: 10.5px; letter-spacing: -.04em }
 .many button :global(.picture) { width: calc(100% - 5px) }
 .many button::after { inset: -2px; border-width: 3px }
-
-/* A short window may not have room for all the rows. */
-@media (min-width: 821px) and (min-height: 550px) and (max-height: 640px) {
-  .stamps.many { max-height: max(4rem, 100dvh - 27rem); margin: -4px; padding: 4px; overflow-y: auto; scrollbar-width: thin }
-}
-
-@media (max-width: 820px) {
-  .stamps { flex-wrap: nowrap; overflow: auto hidden; padding: 4px; --stamp: 68px }
-  .many button { width: 60px; font-size: 12px }
-}
-
-@media (max-width: 820px) and (max-height: 820px), (min-width: 560px) and (max-width: 960px) and (max-height: 450px) {
-  .stamps { flex-wrap: nowrap; gap: 5px; overflow-x: auto; padding: 3px 4px; scrollbar-width: thin }
-  .stamps button { width: 56px; padding: 4px 2px 3px; gap: 0; font-size: 11px }
-  .stamps button :global(.picture) { width: 30px }
-  .stamps button::after { inset: -2px; border-width: 3px }
-}
-
-/* At this width the last stamp in sight is cut off, which shows that there are more. */
-@media (max-width: 559px) and (max-height: 820px) { .stamps button { width: 62px } }

@@ -11,12 +11,9 @@ pub live is_crowded = play.level.stock.size > small_in_a_row
 
 pub view Stamps() {
   // A second row of large stamps would squeeze the brief.
-  <div
-    class="stamps"
-    class.many={play.level.stock.size > large_in_a_row}
-    role="group"
-    aria-label="Words"
-  >
+  live are_small = play.level.stock.size > large_in_a_row
+
+  <div class="stamps" class.many={@are_small} role="group" aria-label="Words">
     for word in play.level.stock {
       <button
         class="plain"

@@ -29,5 +29,3 @@ li { display: flex; align-items: center; gap: 3px; margin: 0 }
 .caption { position: sticky; bottom: -24px; margin: 0; padding: 10px 14px; border-radius: 4px; background: var(--ink); color: var(--paper); font: 17px/1.3 var(--font-heading) }
 .caption b { font-family: var(--font-typed) }
 .caption i { color: #f5d98a }
-
-@media (max-width: 820px) { .caption { bottom: -14px } }

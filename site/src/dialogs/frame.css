@@ -1,5 +1,3 @@
 .folder { width: min(62rem, 100vw - 20px); max-width: none; background: var(--desk); color: var(--ink) }
 .title { display: flex; align-items: center; justify-content: space-between; margin-bottom: 8px }
 h2 { margin: 0; font: italic 700 28px var(--font-heading) }
-
-@media (max-width: 820px) { .folder { padding: 14px } }

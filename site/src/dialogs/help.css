@@ -8,5 +8,3 @@ p { margin: 0; font: 16.5px/1.35 var(--font-heading) }
 .example b { display: block; font-family: var(--font-typed) }
 .from-west b { color: var(--west-rain) }
 .from-east b { color: var(--east-rain) }
-
-@media (hover: none) and (max-width: 820px) { .keys { display: none } }

@@ -8,11 +8,3 @@ input { width: 100%; background: var(--paper); font: 700 18px var(--font-heading
 .note { display: grid; align-content: center; min-height: 44px; font-size: 14px; line-height: 1.25; color: var(--faded-ink) }
 p { margin: 0 }
 .refusal:not(:empty) { padding: 4px 8px; border-left: 4px solid var(--post-red); border-radius: 4px; background: #fbe3d9; color: var(--ink) }
-
-@media (max-width: 820px), (max-height: 450px) {
-  .heading { gap: 4px }
-  h2 { font-size: 18px }
-}
-
-/* There's only room for the buttons, but a screen reader still hears the heading. */
-@media (min-width: 560px) and (max-width: 960px) and (max-height: 450px) { h2 { overflow: hidden; opacity: 0 } }

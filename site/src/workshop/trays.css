@@ -1,6 +1,5 @@
 /* A tray scrolls by itself, so that the map stays in sight beside or above it. */
 .tray { max-height: max(12rem, 100dvh - 18rem); margin: 0; padding: 0; overflow-y: auto }
-@media (max-width: 820px) { .tray { max-height: max(9rem, 100dvh - 17rem - 68.4vw) } }
 
 .choices { display: grid; grid-template-columns: repeat(auto-fill, minmax(64px, 1fr)); gap: 5px; padding: 3px }
 
@@ -43,10 +42,3 @@ li { margin: 0 }
 
 .blueprints { display: flex; flex-wrap: wrap; gap: 5px }
 .blueprints button { display: flex; align-items: center; gap: 5px; min-height: 34px; padding: 4px 8px; border-radius: 3px; background: var(--blueprint); color: #fff; font: 14px/1.3 var(--font-typed) }
-
-@media (min-width: 560px) and (max-width: 960px) and (max-height: 450px) {
-  .tray { height: calc(100dvh - 13.5rem); max-height: none }
-  .parts { gap: 12px }
-  .showers li { grid-template-columns: 3fr 4.6fr 2.6fr auto; gap: 3px; padding-inline: 4px 0 }
-  .showers select { padding-inline: 4px 26px }
-}
