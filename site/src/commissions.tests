@@ -13,6 +13,25 @@ fn solve(tab: BrowserTab, level_id: Str) {
   }
 }
 
+test "README.md's example plays village 1 to its gold seal" {
+  set_time_limit(120s)
+  tab = open_tab("/")
+  tab.click("Mute")
+  expect tab.is_visible("Will arrive as RIDGE")
+  click_times(tab, "Wait", 2)
+  expect tab.is_visible("Will arrive as BRIDGE")
+  tab.click("Post it")
+  wait(10s)
+  tab.click(css(".stamps button", text: "house"))
+  tab.click(plot("H2"))
+  expect tab.is_visible("Will arrive as HOSE")
+  click_times(tab, "Wait", 3)
+  expect tab.is_visible("Will arrive as HOUSE")
+  tab.click("Post it")
+  wait(10s)
+  expect tab.is_visible("Built with 2 letters, which earns the gold seal.")
+}
+
 test "every commission can be played through to a gold seal, one after another" {
   set_time_limit(300s)
   tab = open_tab("/")
