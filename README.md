@@ -252,9 +252,9 @@ These hold for any map, weather and word, and cover the game's rules and what it
 - **Keeping** (progress/keeping.stet). A new village is added unplayed, unless 30 are kept, and one
   that's been received before is resumed. Making, receiving or deleting one changes no other
   village, and not the album.
-- **Waiting links** (progress/waiting_links.stet). Each has its village kept, unless 30 are. They
-  change no village that was there, no letter, no best result and not the album. One that the save
-  has noted as taken in stays noted while it waits, and adds nothing again.
+- **Waiting links** (progress/waiting_links.stet). Each new one has its village kept, unless 30 are.
+  They change no village that was there, no letter, no best result and not the album. One that the
+  save has noted as taken in stays noted while it waits, and adds nothing again.
 - **Asking first** (app.stet, progress/). Start over, Delete and an edit that clears work happen
   only after a yes. They, Post it, Undo and every other change to a design do nothing if the save
   has changed since the player saw it.

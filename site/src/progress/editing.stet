@@ -3,14 +3,14 @@ part of progress
 
 pub type Revision = changed | decorated | unchanged | would_clear | out_of_date
 
-// Edits the player's own village, if `seen` is still the save. `decorate` and `clear_for` are the
-// two kinds of edit, and each has its rule beside it.
+// Edits the player's own village, if `seen` is still the save. The two kinds of edit are in
+// decorating.stet and clearing.stet, each with the rule that it obeys.
 pub fn Progress.revise_as_seen(edit self, seen: Progress, change: Edit, may_clear: Bool) -> Revision
     fails Fault | PlotNeeded {
   spec outcome = if succeeds { some(result) } else { none }
   claim (old self != seen) == (outcome == :out_of_date)
   claim outcome is some(:changed | :decorated) or identical(self, old self)
-  claim keeps_other_villages(old self, self)
+  claim changes_only_this_village(old self, self)
   claim old self != seen or obeys_decorating(old self, change, outcome, self)
   claim old self != seen or obeys_clearing(old self, change, may_clear, outcome, self)
 
@@ -25,7 +25,7 @@ pub fn Progress.revise_as_seen(edit self, seen: Progress, change: Edit, may_clea
 }
 
 // The player is in the same village, and the other villages and the album are as they were.
-spec fn keeps_other_villages(before: Progress, after: Progress) -> Bool {
+spec fn changes_only_this_village(before: Progress, after: Progress) -> Bool {
   after.level_id == before.level_id
     and keeps_all_but(before, before.level_id, after)
     and after.accidents == before.accidents
